@@ -1,0 +1,3 @@
+# Payment batches
+
+An HTTP service that takes batches of supplier payments from draft to the bank.

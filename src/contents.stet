@@ -1,0 +1,44 @@
+// What a batch pays, and the total of it.
+import json { Json }
+import server/store
+
+pub const max_payments = 10_000
+
+// The service pays in one currency, which is that of the account at the bank.
+pub type Money = Decimal(2)
+pub type Amount = Money where it > 0
+
+pub type Label = Text
+  where 1 <= it.char_count() <= 140 and not it.is_blank(), "takes 1 to 140 characters"
+
+pub type Memo = Text where it.char_count() <= 140, "takes at most 140 characters"
+
+// An IBAN, which is at most 34 characters long, or a national account number.
+pub type Account = Text
+  where 1 <= it.size <= 34 and it.bytes.all(byte => byte is 'A'..='Z' | '0'..='9'),
+    "takes 1 to 34 capital letters and digits"
+
+pub data Payment is Json { payee: Label, account: Account, amount: Amount, memo: Memo = "" }
+
+pub type Payments = List<Payment> where 1 <= it.size <= max_payments, "takes 1 to 10,000 payments"
+
+pub type Contents {
+  pub readonly title: Label,
+  pub readonly payments: Payments,
+  pub readonly total: Money,
+}
+  // A claim's arithmetic is exact, so a total that had overflowed wouldn't satisfy this.
+  claim @total.units == @payments.sum(payment => payment.amount.units)
+
+pub Contents is store.Row
+pub Contents is Equal
+
+// Returns none if the payments add up to more than a Money can hold.
+pub fn Contents.of(title: Label, payments: Payments) -> Contents? {
+  claim (result is none) == (payments.sum(payment => payment.amount.units) > Int.max_value())
+  claim if result is some(contents) { contents.title == title and contents.payments == payments }
+
+  // An i128 has room for any number of Ints that a list can hold.
+  cents = payments.sum(payment => i128(payment.amount.units))
+  Contents { title, payments, total: Money.units(try Int.of(cents)) }
+}
