@@ -1,4 +1,6 @@
-// Signing up, and logging in and out.
+// Logging in and out, and changing a password. Only an admin adds people (people.stet).
+import json { Json }
+import server/account { Password }
 import server/http { Anyone, NoLimit, Request, Response, SignedIn }
 import server/members
 import server/verbs { Verbs }
@@ -9,13 +11,9 @@ pub fn add_routes(edit router: http.Router<Text>) {
 
   // These hash a password, so they get a longer time limit.
   router.with(members.slow, group => {
-    group.write("POST /join", join)
     group.write("POST /login", log_in)
+    group.write("POST /password", change_password)
   })
-}
-
-fn join(_: Anyone<NoLimit>, request: Request) -> Response {
-  members.sign_up_by_name(request, database)
 }
 
 // server/members slows down anyone who guesses.
@@ -25,4 +23,18 @@ fn log_in(_: Anyone<NoLimit>, request: Request) -> Response {
 
 fn log_out(caller: SignedIn<Text>, request: Request) -> Response {
   members.log_out(request, caller, database)
+}
+
+data Passwords is Json { password: Password, new_password: Password }
+
+// This ends the member's sessions and keys, and the response has a new session's token.
+fn change_password(caller: SignedIn<Text>, request: Request, given: Passwords) -> Response {
+  members.new_password(
+    request,
+    caller,
+    given.password,
+    given.new_password,
+    database,
+    (_, member) => { member.to_response() },
+  )
 }

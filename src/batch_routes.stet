@@ -3,7 +3,8 @@ import error
 import json { Json }
 import server/http { Created, Reply, Request, Response, SignedIn }
 import server/verbs { Verbs }
-import ./batch { Batch, Signature }
+import ./access
+import ./batch { Batch }
 import ./contents { Contents, Label, Money, Payments }
 import ./state { database }
 
@@ -35,8 +36,9 @@ fn summary(reference: Str, batch: Batch) -> Summary {
 fn draft(caller: SignedIn<Text>, request: Request, wanted: Draft) -> Response {
   contents = wanted.contents()
   database.write(request, caller, (state, tx) => {
+    drafted = access.sign_as(state, tx, :clerk)
     reference = tx.new_id()
-    batch = Batch.draft(contents, Signature { by: tx.user_id, at: tx.now })
+    batch = Batch.draft(contents, drafted)
     state.batches.insert(reference, batch)
     Created(summary(reference, batch)).respond()
   })

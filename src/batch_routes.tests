@@ -1,5 +1,5 @@
 import server/scenarios { anonymous }
-import ./office { march, sign_up, with_server }
+import ./office { hire, march, with_server }
 
 with scenarios
 
@@ -9,7 +9,7 @@ fn payment_of(amount: Str) -> Text { `{"payee":"Acme","account":"GB1","amount":`
 
 test "a draft's total is the sum of its payments" {
   with_server(() => {
-    reply = sign_up("ann").post("/batches", march)
+    reply = hire("ann", ["clerk"]).post("/batches", march)
     expect reply.status() == 201
     expect reply.json_at("total") == "1250.75" and reply.int_at("payment_count") == 2
     expect anonymous().post("/batches", march).status() == 401
@@ -18,7 +18,7 @@ test "a draft's total is the sum of its payments" {
 
 test "a draft with no payments, or a bad one, is refused" {
   with_server(() => {
-    ann = sign_up("ann")
+    ann = hire("ann", ["clerk"])
     for payments in [
       "",
       payment_of("0"),
@@ -35,7 +35,7 @@ test "a draft with no payments, or a bad one, is refused" {
 
 test "a draft whose total would overflow is refused" {
   with_server(() => {
-    ann = sign_up("ann")
+    ann = hire("ann", ["clerk"])
     most = payment_of("92233720368547758.07")
     expect ann.post("/batches", batch_of(most)).json_at("total") == "92233720368547758.07"
     refusal = ann.post("/batches", batch_of("{most},{payment_of("0.01")}"))

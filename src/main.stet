@@ -10,10 +10,12 @@ import server/members
 import server/saved_state
 import ./accounts
 import ./batch_routes
-import ./state { database }
+import ./people
+import ./state { admin_role, database }
 
 fn add_routes(edit router: http.Router<Text>) {
   accounts.add_routes(edit router)
+  people.add_routes(edit router)
   batch_routes.add_routes(edit router)
   router.health("/healthz", () => true)
 }
@@ -26,11 +28,16 @@ pub fn main() {
   system.private_file_modes()  // so that this machine's other users can't read what it saves
   host = settings.host("HOST") else "127.0.0.1"
   port = settings.port("PORT") else 8080
-  http_config = http.Config { max_body: 65_536, logged_params: ["id", "reference"] }
+  http_config = http.Config {
+    max_body: 65_536,
+    staff_role: admin_role,
+    logged_params: ["id", "reference"],
+  }
 
   // Check the settings first, since opening the data may upgrade it, and that can't be undone.
   http_config.validate(host)
   with saved_state.Store = database.open() {
+    members.add_admin_from_env("ADMIN_NAME", "ADMIN_PASSWORD", database, admin_role)
     cores.each(config.core_count(port), _ => {
       http.serve(
         host,

@@ -1,11 +1,29 @@
 // What the scenes share: a running server, its people, and a batch for them to work on.
+import json
 import server/scenarios { TestClient, anonymous, as_user }
 import ./main
 
-pub fn with_server(scene: fn()) { scenarios.run(main.main, scene) }
+pub fn with_server(scene: fn()) {
+  scenarios.run(main.main, settings: ["ADMIN_NAME=boss", "ADMIN_PASSWORD=boss password"], scene)
+}
 
-pub fn sign_up(name: Str) -> TestClient {
-  as_user(name).with_login(anonymous().post("/join", "name={name}&password={name}+password", :form))
+pub fn log_in(name: Str) -> TestClient {
+  as_user(name)
+    .with_login(anonymous().post("/login", "name={name}&password={name}+password", :form))
+}
+
+pub fn admin() -> TestClient { log_in("boss") }
+
+// Adds someone to the team, and returns their id.
+pub fn add_person(name: Str, duties: [Text]) -> Text {
+  person = json.object().put("name", name).put("password", "{name} password").put("duties", duties)
+  admin().post("/people", person.finish()).text_at("id")
+}
+
+// Adds someone to the team, and logs them in.
+pub fn hire(name: Str, duties: [Text]) -> TestClient {
+  _ = add_person(name, duties)
+  log_in(name)
 }
 
 // These add up to 1250.75.

@@ -1,0 +1,7 @@
+// What a member of the finance team may do. Everyone on it may read every batch.
+import json { Json }
+
+// A clerk drafts and seals, an approver approves, and an operator retries a transmission. One
+// person may have several duties.
+pub type Duty = clerk | approver | operator
+pub Duty is Json
