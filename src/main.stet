@@ -10,13 +10,15 @@ import server/members
 import server/saved_state
 import ./accounts
 import ./batch_routes
+import ./keys
 import ./people
 import ./state { admin_role, database }
 
 fn add_routes(edit router: http.Router<Text>) {
   accounts.add_routes(edit router)
   people.add_routes(edit router)
-  batch_routes.add_routes(edit router)
+  keys.add_routes(edit router)
+  router.with(keys.for_people, group => batch_routes.add_routes(edit group))
   router.health("/healthz", () => true)
 }
 

@@ -26,6 +26,17 @@ pub fn hire(name: Str, duties: [Text]) -> TestClient {
   log_in(name)
 }
 
+// Has someone make a key, and returns a client that signs in with it.
+fn new_key(name: Str, path: Str) -> TestClient {
+  wanted = json.object().put("label", "a script").put("password", "{name} password").finish()
+  key = log_in(name).post(path, wanted).text_at("key")
+  anonymous().with_header("authorization", "Bearer {key}")
+}
+
+pub fn key_for(name: Str) -> TestClient { new_key(name, "/keys") }
+
+pub fn bank_caller() -> TestClient { new_key("boss", "/bank-keys") }
+
 // These add up to 1250.75.
 pub const march = """
   \{"title":"March","payments":[
