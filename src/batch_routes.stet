@@ -4,15 +4,22 @@ import json { Json }
 import server/http { Created, Reply, Request, Response, SignedIn }
 import server/verbs { Verbs }
 import ./access
-import ./batch { Batch }
-import ./contents { Contents, Label, Money, Payments }
-import ./state { database }
+import ./batch { Batch, Refusal }
+import ./contents { Contents, Label, Payments }
+import ./replies { summary }
+import ./state { database, State }
 
 // These have room for the most payments, each with its longest texts, all escaped.
 const whole_batch = http.Options { max_body: 40 << 20, cpu: 5s }
 
 pub fn add_routes(edit router: http.Router<Text>) {
-  router.with(whole_batch, group => { group.write("POST /batches", draft) })
+  router.with(whole_batch, group => {
+    group.write("POST /batches", draft)
+    group.write("PUT /batches/:reference", revise)
+  })
+
+  router.write("POST /batches/:reference/approve", approve)
+  router.write("POST /batches/:reference/seal", seal)
 }
 
 data Draft is Json { title: Label, payments: Payments }
@@ -20,17 +27,6 @@ data Draft is Json { title: Label, payments: Payments }
 fn Draft.contents(self) -> Contents {
   Contents.of(@title, @payments)
     else fail error.bad_request("The payments add up to too much.", code: "total_too_large")
-}
-
-data Summary is Json { reference: Text, title: Text, payment_count: Int, total: Money }
-
-fn summary(reference: Str, batch: Batch) -> Summary {
-  Summary {
-    reference,
-    title: batch.contents.title,
-    payment_count: batch.contents.payments.size,
-    total: batch.contents.total,
-  }
 }
 
 fn draft(caller: SignedIn<Text>, request: Request, wanted: Draft) -> Response {
@@ -41,5 +37,39 @@ fn draft(caller: SignedIn<Text>, request: Request, wanted: Draft) -> Response {
     batch = Batch.draft(contents, drafted)
     state.batches.insert(reference, batch)
     Created(summary(reference, batch)).respond()
+  })
+}
+
+// Takes one step in a batch's life, and responds with the batch as it then is.
+fn take_step(edit state: State, reference: Str, step: fn(edit Batch) fails Refusal) -> Response {
+  var batch = error.found(state.batches.get(reference))
+  step(edit batch) catch refusal { fail replies.refused(refusal) }
+  response = http.json_of(200, summary(reference, batch))
+  state.batches.put(reference, batch)
+  response
+}
+
+fn revise(caller: SignedIn<Text>, request: Request, reference: Str, wanted: Draft) -> Response {
+  contents = wanted.contents()
+  database.write(request, caller, (state, tx) => {
+    clerk = access.sign_as(state, tx, :clerk)
+    take_step(edit state, reference, batch => batch.revise(clerk.by, contents))
+  })
+}
+
+// The revision that the approver read. The drafter may have changed the payments since.
+data Approval is Json { revision: Int }
+
+fn approve(caller: SignedIn<Text>, request: Request, reference: Str, read: Approval) -> Response {
+  database.write(request, caller, (state, tx) => {
+    approval = access.sign_as(state, tx, :approver)
+    take_step(edit state, reference, batch => batch.approve(approval, read.revision))
+  })
+}
+
+fn seal(caller: SignedIn<Text>, request: Request, reference: Str) -> Response {
+  database.write(request, caller, (state, tx) => {
+    signature = access.sign_as(state, tx, :clerk)
+    take_step(edit state, reference, batch => batch.seal(signature))
   })
 }

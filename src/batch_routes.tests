@@ -1,5 +1,6 @@
+import tasks
 import server/scenarios { anonymous }
-import ./office { hire, march, with_server }
+import ./office { hire, hire_team, key_for, march, send_approval, send_seal, with_server }
 
 with scenarios
 
@@ -40,5 +41,69 @@ test "a draft whose total would overflow is refused" {
     expect ann.post("/batches", batch_of(most)).json_at("total") == "92233720368547758.07"
     refusal = ann.post("/batches", batch_of("{most},{payment_of("0.01")}"))
     expect refusal.status() == 400 and refusal.text_at("error") == "total_too_large"
+  })
+}
+
+test "a batch is approved and then sealed, each once and by the right duty" {
+  with_server(() => {
+    team = hire_team()
+    reference = team.drafted()
+    expect send_seal(team.ann, reference).text_at("error") == "wrong_status"
+    expect send_approval(team.cy, reference).text_at("error") == "not_your_duty"
+    expect send_approval(team.bo, "nothing").status() == 404
+    expect send_approval(team.bo, reference).text_at("status") == "approved"
+    expect send_approval(team.bo, reference).status() == 409
+    expect send_seal(team.cy, reference).text_at("error") == "not_your_duty"
+    expect send_seal(team.ann, reference).text_at("status") == "sealed"
+    expect send_seal(team.ann, reference).status() == 409
+    expect send_approval(team.bo, reference).status() == 409
+  })
+}
+
+test "nobody approves their own batch, even with another key" {
+  with_server(() => {
+    ann = hire("ann", ["clerk", "approver"])
+    reference = key_for("ann").post("/batches", march).text_at("reference")
+    for client in [ann, key_for("ann")] {
+      refusal = send_approval(client, reference)
+      expect refusal.status() == 403 and refusal.text_at("error") == "own_batch"
+    }
+  })
+}
+
+test "only its drafter revises a batch, and only until it's approved" {
+  with_server(() => {
+    team = hire_team()
+    reference = team.drafted()
+    april = batch_of(payment_of("9.99"))
+    other_clerk = hire("di", ["clerk", "approver"])
+    expect other_clerk.put("/batches/{reference}", april).text_at("error") == "not_the_drafter"
+
+    revised = team.ann.put("/batches/{reference}", april)
+    expect revised.json_at("total") == "9.99" and revised.int_at("revision") == 2
+    expect send_approval(team.bo, reference, 1).text_at("error") == "stale_revision"
+    expect send_approval(team.bo, reference, 2).status() == 200
+    expect team.ann.put("/batches/{reference}", march).text_at("error") == "wrong_status"
+    expect send_seal(team.ann, reference).json_at("total") == "9.99"
+    expect team.ann.put("/batches/{reference}", march).text_at("error") == "wrong_status"
+  })
+}
+
+test "when a revision races an approval, only one of them happens" {
+  with_server(() => {
+    team = hire_team()
+    reference = team.drafted()
+    (revised, approved) = simulate(
+      only: [],
+      () => tasks.all(
+        () => team.ann.put("/batches/{reference}", batch_of(payment_of("1000000"))),
+        () => send_approval(team.bo, reference),
+      ),
+    )
+
+    expect [revised.status(), approved.status()].sorted() == [200, 409]
+    if approved.status() == 200 {
+      expect send_seal(team.ann, reference).json_at("total") == "1250.75"
+    }
   })
 }

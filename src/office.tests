@@ -1,6 +1,6 @@
 // What the scenes share: a running server, its people, and a batch for them to work on.
 import json
-import server/scenarios { TestClient, anonymous, as_user }
+import server/scenarios { Reply, TestClient, anonymous, as_user }
 import ./main
 
 pub fn with_server(scene: fn()) {
@@ -43,3 +43,28 @@ pub const march = """
     \{"payee":"Acme Ltd","account":"GB29NWBK60161331926819","amount":1200.50,"memo":"Invoice 7"},
     \{"payee":"Bolt, Nut & Co","account":"00123456","amount":50.25}]}
   """
+
+// Ann is a clerk, Bo an approver and Cy an operator. Each signs in with a key.
+pub data Team { ann: TestClient, bo: TestClient, cy: TestClient }
+
+pub fn hire_team() -> Team {
+  _ = add_person("ann", ["clerk"])
+  _ = add_person("bo", ["approver"])
+  _ = add_person("cy", ["operator"])
+  Team { ann: key_for("ann"), bo: key_for("bo"), cy: key_for("cy") }
+}
+
+pub fn send_approval(approver: TestClient, reference: Str, revision: Int = 1) -> Reply {
+  approver.post("/batches/{reference}/approve", json.object().put("revision", revision).finish())
+}
+
+pub fn send_seal(clerk: TestClient, reference: Str) -> Reply {
+  clerk.post("/batches/{reference}/seal", "")
+}
+
+// Each of these takes March's payments as far as its name says, and returns the reference.
+pub fn Team.drafted(self) -> Text { @ann.post("/batches", march).text_at("reference") }
+
+pub fn Team.approved(self) -> Text { send_approval(@bo, @drafted()).text_at("reference") }
+
+pub fn Team.sealed(self) -> Text { send_seal(@ann, @approved()).text_at("reference") }

@@ -34,5 +34,37 @@ pub State is saved_state.Stored {
     none_removed = batches.all_changes(before.batches, (_, _, now) => now is not none)
     kept_batches = tx.keeps_rule("a batch is never removed", none_removed)
     proved require kept_batches
+
+    forward = batches.all_changes(before.batches, (_, was, now) => {
+      batch = now else return true
+      earlier = was else return batch.status is :draft
+      0 <= batch.status.step - earlier.status.step <= 1
+    })
+
+    kept_forward = tx.keeps_rule("a batch starts as a draft and only moves forward", forward)
+    proved require kept_forward
+
+    contents_fixed = batches.all_changes(before.batches, (_, was, now) => {
+      (some(earlier), some(batch)) = (was, now) else return true
+      is_revision = batch.status is :draft and tx.user_id == earlier.drafted.by
+      batch.drafted == earlier.drafted and (is_revision or batch.contents == earlier.contents)
+    })
+
+    kept_contents = tx.keeps_rule("only a draft changes, and only by its drafter", contents_fixed)
+    proved require kept_contents
+
+    // A Batch's own claims say that these are two people, and this that they're the real ones.
+    truly_signed = batches.all_changes(before.batches, (_, was, now) => {
+      batch = now else return true
+      earlier =
+        was else return batch.drafted.by == tx.user_id and before.has_duty(tx.user_id, :clerk)
+      if earlier.approved is not none { return batch.approved == earlier.approved }
+      approval = batch.approved else return true
+      approval.by == tx.user_id and before.has_duty(tx.user_id, :approver)
+    })
+
+    kept_signatures =
+      tx.keeps_rule("a clerk drafts and an approver approves, in person", truly_signed)
+    proved require kept_signatures
   }
 }
