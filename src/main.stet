@@ -12,13 +12,18 @@ import ./accounts
 import ./batch_routes
 import ./keys
 import ./people
+import ./reports
 import ./state { admin_role, database }
 
 fn add_routes(edit router: http.Router<Text>) {
   accounts.add_routes(edit router)
   people.add_routes(edit router)
   keys.add_routes(edit router)
-  router.with(keys.for_people, group => batch_routes.add_routes(edit group))
+  router.with(keys.for_people, group => {
+    batch_routes.add_routes(edit group)
+    reports.add_routes(edit group)
+  })
+
   router.health("/healthz", () => true)
 }
 

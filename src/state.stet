@@ -6,12 +6,18 @@ import ./duty { Duty }
 
 pub type State {
   // By reference, which is also what the bank knows a batch by.
-  pub batches: store.Table<Text, Batch> = store.Table(),
+  pub batches: store.Table<Text, Batch, store.InMemory, BatchIndexes> = store.Table(),
   // By member's id. Everyone but an admin has a row.
   pub duties: store.Table<Text, List<Duty>> = store.Table(),
 }
 
 pub State is store.Tables
+
+pub data BatchIndexes { status: store.Index<Text> }
+
+BatchIndexes is store.Indexes<Text, Batch> {
+  fn add_keys(edit self, _reference: Text, batch: Batch) { @status.add(batch.status.name) }
+}
 
 pub const admin_role = 1
 

@@ -1,0 +1,70 @@
+import server/scenarios { Reply, anonymous, kill, start }
+import ./office { bank_caller, hire_team, march, with_server }
+
+with scenarios
+
+fn references(page: Reply) -> List<Text> {
+  List.filled_by(page.int_at("batches.size"), i => page.text_at("batches.{i}.reference"))
+}
+
+test "batches are listed by status, oldest first, and outlast a crash" {
+  with_server(() => {
+    team = hire_team()
+    (first, approved, second) = (team.drafted(), team.approved(), team.drafted())
+    kill()
+    start([])
+    expect references(team.cy.get("/batches")) == [first, approved, second]
+    expect references(team.cy.get("/batches?status=draft")) == [first, second]
+    expect references(team.cy.get("/batches?status=approved")) == [approved]
+    expect references(team.cy.get("/batches?status=acknowledged")).is_empty()
+    expect team.cy.get("/batches?status=lost").status() == 400
+
+    page = team.cy.get("/batches?status=draft&limit=1")
+    last_page = team.cy.get("/batches?status=draft&limit=1&from={page.text_at("next")}")
+    expect references(page) == [first] and references(last_page) == [second]
+    expect last_page.json_at("next") == "null"
+  })
+}
+
+test "a batch is shown with its payments" {
+  with_server(() => {
+    team = hire_team()
+    batch = team.bo.get("/batches/{team.drafted()}")
+    expect batch.int_at("revision") == 1 and batch.int_at("payments.size") == 2
+    expect batch.json_at("payments.0")
+      == `{"payee":"Acme Ltd","account":"GB29NWBK60161331926819","amount":1200.50,"memo":"Invoice 7"}`
+    expect team.bo.get("/batches/nothing").status() == 404
+  })
+}
+
+data Row is csv.Csv { payee: Text, account: Text, amount: Text, memo: Text }
+
+test "a sheet has each payment, and nothing that a spreadsheet would run or alter" {
+  with_server(() => {
+    team = hire_team()
+    reference = team.ann.post("/batches", march.replace("Invoice 7", "=1+1")).text_at("reference")
+    sheet = team.cy.get("/batches/{reference}/payments.csv")
+    expect sheet.header("content-type") == sheets.content_type
+    expect csv.decode<Row>(sheet.body, ',') == [
+      Row {
+        payee: "Acme Ltd",
+        account: "GB29NWBK60161331926819",
+        amount: "1200.50",
+        memo: "'=1+1",
+      },
+      Row { payee: "Bolt, Nut & Co", account: "'00123456", amount: "50.25", memo: "" },
+    ]
+    expect team.cy.get("/batches/nothing/payments.csv").status() == 404
+  })
+}
+
+test "neither a stranger nor the bank reads a batch" {
+  with_server(() => {
+    reference = hire_team().drafted()
+    for client in [anonymous(), bank_caller()] {
+      for path in ["", "/{reference}", "/{reference}/payments.csv"] {
+        expect client.get("/batches{path}").status() == 401
+      }
+    }
+  })
+}
