@@ -1,0 +1,73 @@
+// These give the client the exact bytes of a bank's response, over a simulated network.
+import client
+import fake_net
+import tasks
+import server/fakes
+
+with fake_net, Http = client.new_pool()
+
+fn response(status: Int, body: Str) -> Text {
+  "HTTP/1.1 {status} X\r\nconnection: close\r\ncontent-length: {body.size}\r\n\r\n{body}"
+}
+
+const receipt = `{"reference":"r1","total":12.50}`
+
+// Returns what the bank received, and the call's result or its problem.
+fn exchange(reply: Str, call: concurrent fn(Bank) -> Text fails Problem) -> (Text, Text) {
+  bank = Bank { api: web.Client { site: web.site("http://bank:80") } }
+  tasks.all(
+    () => fakes.serve_once(80, reply),
+    () => {
+      _ = tasks.sleep(1ms)  // so that the bank is listening
+      call(bank) catch problem { "{problem.name}" }
+    },
+  )
+}
+
+fn answer_to_question(reply: Str) -> Text {
+  exchange(reply, bank => "{bank.has_accepted("r1", 12.50)}").1
+}
+
+fn submission(reply: Str) -> (Text, Text) {
+  payment = Payment { payee: "Acme", account: "GB1", amount: 12.50 }
+  contents = Contents.of("March", [payment]) else panic("one payment can't overflow")
+  exchange(reply, bank => {
+    bank.submit("r1", contents)
+    "accepted"
+  })
+}
+
+test "only the bank's own word shows that it has a batch, or hasn't" {
+  (reply, expected) = each(
+    (response(200, receipt), "true"),
+    (response(404, `{"error":"unknown_reference"}`), "false"),
+    (response(404, "<h1>Not Found</h1>"), "unclear_answer"),
+    (response(404, `{"error":"not_found"}`), "unclear_answer"),
+    (response(500, `{"error":"unknown_reference"}`), "unclear_answer"),
+    (response(500, receipt), "unclear_answer"),
+    (response(200, "<h1>Back soon</h1>"), "unclear_answer"),
+    (response(200, receipt.replace("r1", "r2")), "unclear_answer"),
+    (response(200, receipt.replace("12.50", "12.51")), "total_differs"),
+    (response(401, ""), "not_authorized"),
+    (response(200, receipt).trim_suffix("}"), "no_answer"),
+  )
+
+  expect answer_to_question(reply) == expected
+}
+
+test "the bank is sent the reference, the total and every payment" {
+  (received, outcome) = submission(response(201, receipt))
+  expect outcome == "accepted"
+  expect received.starts_with("POST /batches ") and received.contains("idempotency-key: r1\r\n")
+  expect received.ends_with(
+    `{"reference":"r1","total":12.50,"payments":[{"payee":"Acme","account":"GB1","amount":12.50,"memo":""}]}`
+  )
+}
+
+test "a batch counts as accepted only with its receipt" {
+  expect submission(response(422, "")).1 == "refused"
+  expect submission(response(503, "")).1 == "unclear_answer"
+  expect submission(response(200, "")).1 == "unclear_answer"
+  expect submission(response(201, receipt.replace("12.50", "1"))).1 == "total_differs"
+  expect submission("").1 == "no_answer"
+}
