@@ -20,7 +20,7 @@ pub data Order is Json { reference: Text, total: Money, payments: List<Payment> 
 // The bank's word that it has accepted a batch.
 pub data Receipt is Json { reference: Text, total: Money }
 
-pub const call_timeout = 20s
+const call_timeout = 20s
 
 pub type Bank { api: web.Client }
 

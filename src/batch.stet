@@ -1,6 +1,7 @@
 // A batch of payments, and the steps of its life. Nothing here reads or saves anything.
 import json { Json }
 import server/store
+import ./bank { Problem }
 import ./contents { Contents }
 
 pub table Status | step: Int {
@@ -16,6 +17,10 @@ pub Status is Json
 // Who took a step, and when. `by` is a member's id.
 pub data Signature is Json { by: Text, at: Moment }
 
+// `sends` counts the times that the batch may have been sent. Each is counted before it starts.
+// `problem` is why the latest try failed.
+pub data Transmission is Json { began_at: Moment, sends: Size = 0, problem: Problem? = none }
+
 pub type Batch {
   pub readonly contents: Contents,
   pub readonly status: Status = :draft,
@@ -24,16 +29,27 @@ pub type Batch {
   pub readonly drafted: Signature,
   pub readonly approved: Signature? = none,
   pub readonly sealed: Signature? = none,
+  pub readonly transmission: Transmission? = none,
+  pub readonly transmitted_at: Moment? = none,
 }
   // Every batch that has left draft was approved, and not by its drafter.
   claim (@approved is none) == (@status is :draft)
   claim if @approved is some(approval) { approval.by != @drafted.by }
+  // The bank hears only of sealed batches, and none gets further without it.
+  claim if @transmission is not none { @status.step >= Status.sealed.step }
+  claim if @status.step > Status.sealed.step { @transmission is not none }
 
 pub Batch is store.Row
 pub Batch is Equal
 
 // Why a step can't be taken.
-pub type Refusal = wrong_status(Status) | not_the_drafter | own_batch | stale_revision
+pub type Refusal =
+  | wrong_status(Status)
+  | not_the_drafter
+  | own_batch
+  | stale_revision
+  | not_begun
+  | sent_meanwhile
 
 pub fn Batch.draft(take contents: Contents, drafted: Signature) -> Batch {
   Batch { contents, drafted }
@@ -70,4 +86,40 @@ pub fn Batch.seal(edit self, signature: Signature) {
   if @status is not :approved { fail Refusal.wrong_status(@status) }
   @sealed = signature
   @status = :sealed
+}
+
+pub fn Batch.sends(self) -> Int { @transmission?.sends else 0 }
+
+// This does nothing if the transmission has already begun.
+pub fn Batch.begin_transmission(edit self, now: Moment) {
+  claim if succeeds { @transmission is not none }
+
+  if @status.step < Status.sealed.step { fail Refusal.wrong_status(@status) }
+  if @transmission is none { @transmission = Transmission { began_at: now } }
+}
+
+// `earlier_sends` is the count that the sender went by when it decided that a send was safe.
+pub fn Batch.count_send(edit self, earlier_sends: Int) {
+  claim if succeeds { @status is :sealed and old @sends() == earlier_sends }
+  claim if succeeds { @sends() == earlier_sends + 1 }
+
+  if @status is not :sealed { fail Refusal.wrong_status(@status) }
+  edit transmission = @transmission else fail Refusal.not_begun
+  if transmission.sends != earlier_sends { fail Refusal.sent_meanwhile }
+  transmission.sends += 1
+}
+
+// A problem no longer matters once the bank has the batch.
+pub fn Batch.set_problem(edit self, problem: Problem?) {
+  if @status is not :sealed { return }
+  if edit @transmission is some(transmission) { transmission.problem = problem }
+}
+
+// This does nothing if the batch is already known to be at the bank.
+pub fn Batch.mark_transmitted(edit self, now: Moment) {
+  if @transmission is none { fail Refusal.not_begun }
+  if @status is not :sealed { return }
+  @set_problem(none)
+  @transmitted_at = now
+  @status = :transmitted
 }

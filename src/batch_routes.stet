@@ -4,10 +4,11 @@ import json { Json }
 import server/http { Created, Reply, Request, Response, SignedIn }
 import server/verbs { Verbs }
 import ./access
-import ./batch { Batch, Refusal }
+import ./batch { Batch }
 import ./contents { Contents, Label, Payments }
 import ./replies { summary }
-import ./state { database, State }
+import ./state { database }
+import ./transmit
 
 // These have room for the most payments, each with its longest texts, all escaped.
 const whole_batch = http.Options { max_body: 40 << 20, cpu: 5s }
@@ -40,20 +41,11 @@ fn draft(caller: SignedIn<Text>, request: Request, wanted: Draft) -> Response {
   })
 }
 
-// Takes one step in a batch's life, and responds with the batch as it then is.
-fn take_step(edit state: State, reference: Str, step: fn(edit Batch) fails Refusal) -> Response {
-  var batch = error.found(state.batches.get(reference))
-  step(edit batch) catch refusal { fail replies.refused(refusal) }
-  response = http.json_of(200, summary(reference, batch))
-  state.batches.put(reference, batch)
-  response
-}
-
 fn revise(caller: SignedIn<Text>, request: Request, reference: Str, wanted: Draft) -> Response {
   contents = wanted.contents()
   database.write(request, caller, (state, tx) => {
     clerk = access.sign_as(state, tx, :clerk)
-    take_step(edit state, reference, batch => batch.revise(clerk.by, contents))
+    replies.show(reference, state.step(reference, batch => batch.revise(clerk.by, contents)))
   })
 }
 
@@ -63,13 +55,15 @@ data Approval is Json { revision: Int }
 fn approve(caller: SignedIn<Text>, request: Request, reference: Str, read: Approval) -> Response {
   database.write(request, caller, (state, tx) => {
     approval = access.sign_as(state, tx, :approver)
-    take_step(edit state, reference, batch => batch.approve(approval, read.revision))
+    replies.show(reference, state.step(reference, batch => batch.approve(approval, read.revision)))
   })
 }
 
 fn seal(caller: SignedIn<Text>, request: Request, reference: Str) -> Response {
   database.write(request, caller, (state, tx) => {
     signature = access.sign_as(state, tx, :clerk)
-    take_step(edit state, reference, batch => batch.seal(signature))
+    sealed = state.step(reference, batch => batch.seal(signature))
+    transmit.schedule(edit tx, reference)
+    replies.show(reference, sealed)
   })
 }

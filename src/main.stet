@@ -1,5 +1,6 @@
 // A service that takes batches of payments from draft to the bank. NOTES.md lists the rules that
 // must always hold.
+import client
 import cores
 import settings
 import system
@@ -9,13 +10,15 @@ import server/http
 import server/members
 import server/saved_state
 import ./accounts
+import ./bank
 import ./batch_routes
 import ./keys
 import ./people
 import ./reports
 import ./state { admin_role, database }
+import ./transmit
 
-fn add_routes(edit router: http.Router<Text>) {
+fn add_routes(edit router: http.Router<Text>, upstream: bank.Bank, settle_time: Duration) {
   accounts.add_routes(edit router)
   people.add_routes(edit router)
   keys.add_routes(edit router)
@@ -24,6 +27,7 @@ fn add_routes(edit router: http.Router<Text>) {
     reports.add_routes(edit group)
   })
 
+  router.background(() => transmit.run(upstream, settle_time))
   router.health("/healthz", () => true)
 }
 
@@ -31,10 +35,21 @@ fn sign_in(request: http.SignInRequest) -> auth.SignIn<Text> {
   members.identify_caller(request, database.members())
 }
 
+fn settle_time_from_settings() -> Duration {
+  time = settings.duration("BANK_SETTLE_TIME") else 1m
+  if time < 1s {
+    fail settings.invalid("BANK_SETTLE_TIME", "has to be at least 1s")
+  }
+
+  time
+}
+
 pub fn main() {
   system.private_file_modes()  // so that this machine's other users can't read what it saves
   host = settings.host("HOST") else "127.0.0.1"
   port = settings.port("PORT") else 8080
+  upstream = bank.from_settings()
+  settle_time = settle_time_from_settings()
   http_config = http.Config {
     max_body: 65_536,
     staff_role: admin_role,
@@ -46,15 +61,17 @@ pub fn main() {
   with saved_state.Store = database.open() {
     members.add_admin_from_env("ADMIN_NAME", "ADMIN_PASSWORD", database, admin_role)
     cores.each(config.core_count(port), _ => {
-      http.serve(
-        host,
-        port,
-        http_config,
-        sign_in,
-        http.coded_errors,
-        add_routes,
-        store: database.upkeep(),
-      )
+      with Http = client.new_pool() {
+        http.serve(
+          host,
+          port,
+          http_config,
+          sign_in,
+          http.coded_errors,
+          router => add_routes(edit router, upstream, settle_time),
+          store: database.upkeep(),
+        )
+      }
     })
   }
 }

@@ -1,10 +1,17 @@
 // What the scenes share: a running server, its people, and a batch for them to work on.
 import json
-import server/scenarios { Reply, TestClient, anonymous, as_user }
+import server/scenarios { Reply, TestClient, anonymous, as_user, peer_address }
 import ./main
 
 pub fn with_server(scene: fn()) {
-  scenarios.run(main.main, settings: ["ADMIN_NAME=boss", "ADMIN_PASSWORD=boss password"], scene)
+  settings: [Str] = [
+    "ADMIN_NAME=boss",
+    "ADMIN_PASSWORD=boss password",
+    "BANK_URL={peer_address("bank")}",
+    "BANK_TOKEN=token-for-the-bank",
+  ]
+
+  scenarios.run(main.main, settings: settings, scene)
 }
 
 pub fn log_in(name: Str) -> TestClient {
@@ -68,3 +75,7 @@ pub fn Team.drafted(self) -> Text { @ann.post("/batches", march).text_at("refere
 pub fn Team.approved(self) -> Text { send_approval(@bo, @drafted()).text_at("reference") }
 
 pub fn Team.sealed(self) -> Text { send_seal(@ann, @approved()).text_at("reference") }
+
+pub fn Team.look_at(self, reference: Str) -> Reply { @cy.get("/batches/{reference}") }
+
+pub fn Team.status_of(self, reference: Str) -> Text { @look_at(reference).text_at("status") }

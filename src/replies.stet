@@ -1,7 +1,8 @@
 // What callers are told about a batch, and about a step that was refused.
 import error
 import json { Json }
-import ./batch { Batch, Refusal, Signature, Status }
+import server/http
+import ./batch { Batch, Refusal, Signature, Status, Transmission }
 import ./contents { Money }
 
 pub data Summary is Json {
@@ -14,6 +15,8 @@ pub data Summary is Json {
   drafted: Signature,
   approved: Signature?,
   sealed: Signature?,
+  transmission: Transmission?,
+  transmitted_at: Moment?,
 }
 
 pub fn summary(reference: Str, batch: Batch) -> Summary {
@@ -27,7 +30,13 @@ pub fn summary(reference: Str, batch: Batch) -> Summary {
     drafted: batch.drafted,
     approved: batch.approved,
     sealed: batch.sealed,
+    transmission: batch.transmission,
+    transmitted_at: batch.transmitted_at,
   }
+}
+
+pub fn show(reference: Str, batch: Batch) -> http.Response {
+  http.json_of(200, summary(reference, batch))
 }
 
 pub fn refused(refusal: Refusal) -> error.Error {
@@ -37,5 +46,7 @@ pub fn refused(refusal: Refusal) -> error.Error {
       error.forbidden("Only its drafter revises a batch.", code: "not_the_drafter")
     :own_batch => error.forbidden("Someone else has to approve your batch.", code: "own_batch")
     :stale_revision => error.conflict("That isn't the draft's revision.", code: "stale_revision")
+    :not_begun => error.conflict("The batch hasn't been sent to the bank.", code: "not_sent")
+    :sent_meanwhile => error.conflict("The batch was sent meanwhile.", code: "sent_meanwhile")
   }
 }

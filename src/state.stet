@@ -1,8 +1,10 @@
 // The stored data, and the rules that every change to it has to pass.
+import error
 import server/saved_state { Tx }
 import server/store
-import ./batch { Batch }
+import ./batch { Batch, Refusal }
 import ./duty { Duty }
+import ./replies
 
 pub type State {
   // By reference, which is also what the bank knows a batch by.
@@ -25,10 +27,22 @@ pub fn State.has_duty(self, member_id: Str, duty: Duty) -> Bool {
   @duties.get(member_id) is some(duties) and duties.has(duty)
 }
 
+// Takes one step in a batch's life, and returns the batch as it then is.
+pub fn State.step(edit self, reference: Str, step: fn(edit Batch) fails Refusal) -> Batch {
+  earlier = @batches.get(reference)
+    else fail error.new(404, "No batch has that reference.", code: "unknown_reference")
+
+  var batch = copy earlier
+  step(edit batch) catch refusal { fail replies.refused(refusal) }
+  if batch != earlier { @batches.put(reference, batch) }  // A row can be megabytes long.
+  batch
+}
+
 pub const database = saved_state.Database<State>.new()
 
 pub State is saved_state.Stored {
   keeps_members = true
+  keeps_jobs = true
 
   fn rules(before: State, after: State, edit tx: Tx) {
     // A new table won't compile until it's listed here.
@@ -72,5 +86,16 @@ pub State is saved_state.Stored {
     kept_signatures =
       tx.keeps_rule("a clerk drafts and an approver approves, in person", truly_signed)
     proved require kept_signatures
+
+    sends_remembered = batches.all_changes(before.batches, (_, was, now) => {
+      (some(earlier), some(batch)) = (was, now) else return true
+      begun = earlier.transmission else return true
+      batch.transmission is some(still)
+        and still.began_at == begun.began_at
+        and still.sends >= begun.sends
+    })
+
+    kept_sends = tx.keeps_rule("a transmission is never forgotten", sends_remembered)
+    proved require kept_sends
   }
 }

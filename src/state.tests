@@ -80,3 +80,20 @@ test "a clerk drafts and an approver approves, in person" {
   expect not may_change("cy", draft(), approved("cy"))
   expect not may_change("di", approved("bo"), approved("di"))
 }
+
+fn sent(times: Int) -> Batch {
+  var batch = sealed()
+  {
+    batch.begin_transmission(Moment.epoch())
+    for earlier_sends in 0..times { batch.count_send(earlier_sends) }
+  } catch _ {
+    panic("a sealed batch can be sent")
+  }
+
+  batch
+}
+
+test "a transmission is never forgotten" {
+  expect may_change("", sealed(), sent(0)) and may_change("", sent(1), sent(2))
+  expect not may_change("", sent(0), sealed()) and not may_change("", sent(1), sent(0))
+}

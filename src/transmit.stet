@@ -1,0 +1,111 @@
+// Takes each sealed batch to the bank, and never so that the bank could accept it twice.
+//
+// A sealed batch has one job in the queue, which outlasts any stop and is tried until it's done.
+// Every try starts from the top, and relies only on what is on disk and what the bank says.
+import error
+import tasks
+import server/jobs
+import server/rules
+import server/saved_state { Tx }
+import ./bank { Bank, Problem }
+import ./batch { Batch }
+import ./state { database, State }
+
+// Each job's value, and its owner, is a batch's reference.
+type Queue {}
+Queue is jobs.Queue { name = "transmissions" }
+
+// Call this in the change that seals the batch.
+pub inline fn schedule(edit tx: Tx, reference: Str) { Queue {}.add(edit tx, reference, reference) }
+
+// Transmits batches until the server stops. `settle_time` is the longest that the bank may take to
+// act on a request, once the service has stopped sending it.
+pub fn run(bank: Bank, settle_time: Duration) {
+  options = jobs.Options { give_up: :not_ever, try_timeout: settle_time + 5m }
+  Queue {}.run(database, :one_peer, job => try_once(bank, settle_time, job.value), finish, options)
+}
+
+// Returns none once the bank has the batch, or a problem that needs a person. It fails, and so is
+// tried again, at any other problem.
+fn try_once(bank: Bank, settle_time: Duration, reference: Str) -> Problem? {
+  deliver(bank, settle_time, reference) catch Problem(problem) {
+    if problem.needs_a_person { return problem }
+    note_problem(reference, problem)
+    fail error.other("batch {reference} wasn't transmitted: {problem}")
+  }
+
+  none
+}
+
+fn deliver(bank: Bank, settle_time: Duration, reference: Str) {
+  // The bank hears nothing until the start has been saved, and no batch until that send has.
+  claim before Bank.has_accepted(_, asked, _) { begin(asked) returned _ }
+  claim before Bank.submit(_, sent, _) { count_send(sent, _) returned _ }
+
+  // It's sent the saved contents, once, and only if its latest word is that it doesn't have them.
+  claim Bank.submit.calls.size <= 1
+  claim before Bank.submit(_, sent, contents) {
+    sent == reference
+      and last Bank.has_accepted(_, reference, _) returned false
+      and any begin(_) returned saved { contents == saved.contents }
+  }
+
+  // If there was an earlier send, that word came after the bank had had time to act on it.
+  claim before count_send(_, earlier_sends) {
+    if earlier_sends > 0 {
+      wait_for(settle_time) returned _
+        and after wait_for(_) returned _ { Bank.has_accepted(_, reference, _) returned false }
+    }
+  }
+
+  batch = begin(reference)
+  if batch.status is not :sealed { return }
+
+  // This asks before the first send too, since a backup may have been restored from before it.
+  total = batch.contents.total
+  if bank.has_accepted(reference, total) { return }
+
+  // An earlier send may still be on its way, or in a queue at the bank. The wait starts afresh at
+  // each try, and isn't worked out from a saved time, because the date can jump.
+  if batch.sends() > 0 {
+    wait_for(settle_time)
+    if bank.has_accepted(reference, total) { return }
+  }
+
+  count_send(reference, batch.sends())
+  bank.submit(reference, batch.contents)
+}
+
+fn wait_for(time: Duration) {
+  if tasks.sleep(time) is not :woke { fail error.other("the wait for the bank was cut short") }
+}
+
+// Saves that the batch's transmission has begun, and returns the batch.
+fn begin(reference: Str) -> Batch {
+  database.change(rules.no_caller(), (state, tx) => {
+    state.step(reference, batch => batch.begin_transmission(tx.now))
+  })
+}
+
+fn count_send(reference: Str, earlier_sends: Int) {
+  database.change(rules.no_caller(), (state, _) => {
+    _ = state.step(reference, batch => batch.count_send(earlier_sends))
+  })
+}
+
+fn note_problem(reference: Str, problem: Problem) {
+  database.change(rules.no_caller(), (state, _) => {
+    _ = state.step(reference, batch => batch.set_problem(problem))
+  })
+}
+
+// This runs in the change that removes the job.
+fn finish(edit state: State, edit tx: Tx, reference: Text, problem: Problem?) {
+  _ = state.step(reference, batch => {
+    if problem is none { batch.mark_transmitted(tx.now) } else { batch.set_problem(problem) }
+  })
+
+  if problem is some(found) {
+    tx.log_after_commit("batch {reference} needs an operator: {found}")
+  }
+}
