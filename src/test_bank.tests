@@ -3,11 +3,50 @@ import json
 import server/scenarios { FakeResponse, PeerRequest, Peers }
 import ./bank { Order, Receipt }
 
-// While `refuses` is set, it turns every batch down.
-pub shared data TestBank { accepted: Map<Text, Order> = Map(), refuses: Bool = false }
+// How it treats a batch that it's sent.
+// - `slow_to_reply`: it accepts the batch, but takes 15 s to say so.
+// - `slow_to_file`: it accepts the batch, but hangs up, and denies having it for the next 50 s.
+// - `loses`: it hangs up, and keeps nothing.
+pub type Habit = prompt | slow_to_reply | slow_to_file | loses | refuses
+
+pub shared data TestBank {
+  habit: Habit = :prompt,
+  received: Int = 0,
+  accepted: Map<Text, Order> = Map(),
+  denies_until: MonotonicTime? = none,
+}
+
+pub fn TestBank.set_habit(edit self, habit: Habit) { @habit = habit }
 
 fn receipt_for(order: Order) -> Text {
   json.encode(Receipt { reference: order.reference, total: order.total })
+}
+
+const hang_up = FakeResponse { status: 0 }
+
+fn TestBank.receive(edit self, order: Order) -> FakeResponse {
+  expect not @accepted.has(order.reference)  // The bank never accepts a batch twice.
+  expect order.total == order.payments.sum(payment => payment.amount)
+  @received += 1
+  if @habit is :loses { return hang_up }
+  if @habit is :refuses { return FakeResponse { status: 422 } }
+  @accepted[order.reference] = order
+  if @habit is :slow_to_file {
+    @denies_until = Clock.monotonic() + 50s
+    return hang_up
+  }
+
+  delay_ms = if @habit is :slow_to_reply { 15_000 } else { 0 }
+  FakeResponse { status: 201, body: receipt_for(order), delay_ms }
+}
+
+fn TestBank.look_up(self, reference: Str) -> FakeResponse {
+  is_filing = @denies_until is some(time) and Clock.monotonic() < time
+  if @accepted.get(reference) is some(order) and not is_filing {
+    return FakeResponse { body: receipt_for(order) }
+  }
+
+  FakeResponse { status: 404, body: `{"error":"unknown_reference"}` }
 }
 
 pub TestBank is Peers {
@@ -15,17 +54,9 @@ pub TestBank is Peers {
     expect request.header("authorization") == "Bearer [REDACTED]"
     match request.route {
       ["POST", "batches"] => {
-        order = json.try_decode<Order>(request.body) else panic("the bank can't read a batch")
-        expect not @accepted.has(order.reference)  // The bank never accepts a batch twice.
-        expect order.total == order.payments.sum(payment => payment.amount)
-        if @refuses { return FakeResponse { status: 422 } }
-        @accepted[order.reference] = order
-        FakeResponse { status: 201, body: receipt_for(order) }
+        @receive(json.try_decode<Order>(request.body) else panic("the bank can't read a batch"))
       }
-      ["GET", "batches", reference] => match @accepted.get(reference) {
-        some(order) => FakeResponse { body: receipt_for(order) }
-        none => FakeResponse { status: 404, body: `{"error":"unknown_reference"}` }
-      }
+      ["GET", "batches", reference] => @look_up(reference)
       else => panic("the bank has no such route")
     }
   }

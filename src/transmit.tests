@@ -1,6 +1,9 @@
-import server/scenarios { Peers, becomes_true, checkpoint, consistently, set_peer }
-import ./office { Team, hire_team, with_server }
-import ./test_bank { TestBank }
+import server/scenarios {
+  Peers, becomes_true, checkpoint, consistently, kill, move_clock, power_loss, send_sigterm,
+  set_disk_fault, set_peer, start, stored_rows, wait,
+}
+import ./office { Team, hire_team, send_seal, with_server }
+import ./test_bank { Habit, TestBank }
 
 with scenarios, Peers = TestBank {}
 
@@ -35,5 +38,115 @@ test "a batch stays sealed while the bank is down, and goes when it's back" {
     set_peer("bank", :ok)
     expect is_transmitted_within(1m, team, reference)
     expect not team.look_at(reference).contains("problem")
+  })
+}
+
+// Seals a batch, and returns its reference once the bank has been sent it.
+fn send_to_bank_that(habit: Habit, team: Team) -> Text {
+  Peers.set_habit(habit)
+  reference = team.sealed()
+  expect becomes_true(1s, () => Peers.received == 1)
+  Peers.set_habit(:prompt)
+  reference
+}
+
+type Stop = sigterm | kill | power_loss
+
+fn restart_after(stop: Stop) {
+  match stop {
+    :sigterm => send_sigterm()
+    :kill => kill()
+    :power_loss => power_loss()
+  }
+
+  start([])
+}
+
+test "a batch that the bank took as the service stopped isn't sent again" {
+  with_server(() => {
+    team = hire_team()
+    reference = send_to_bank_that(:slow_to_reply, team)
+    since = checkpoint()
+    restart_after(each(Stop.all))
+    expect is_transmitted_within(10s, team, reference)
+    expect since.outgoing_calls("GET /batches/{reference}").size == 1 and Peers.received == 1
+  })
+}
+
+test "a batch that never arrived is sent again after a restart" {
+  with_server(() => {
+    team = hire_team()
+    reference = send_to_bank_that(:loses, team)
+    restart_after(each(Stop.all))
+    expect is_transmitted_within(70s, team, reference)
+    expect Peers.accepted.has(reference)
+      and team.look_at(reference).int_at("transmission.sends") == 2
+  })
+}
+
+test "a bank that is slow to file a batch isn't sent it again, even if the date jumps" {
+  with_server(() => {
+    team = hire_team()
+    reference = send_to_bank_that(:slow_to_file, team)
+    restart_after(each(Stop.all))
+    wait(5s)
+    move_clock(2h)
+    expect is_transmitted_within(70s, team, reference) and Peers.received == 1
+  })
+}
+
+test "a stop cuts short the wait for the bank, but doesn't skip it" {
+  with_server(() => {
+    team = hire_team()
+    reference = send_to_bank_that(:slow_to_file, team)
+    wait(5s)
+    restart_after(:sigterm)
+    expect is_transmitted_within(70s, team, reference) and Peers.received == 1
+  })
+}
+
+// Counts the writes of the batch's row that a finished sync has put on the disk.
+fn synced_saves() -> Int {
+  Disk.write_at.calls.count(write => {
+    write.args.data.contains("Acme Ltd") and Disk.sync_yielding.calls.any(sync => {
+      sync.start_index > write.start_index and sync.result is some(:done)
+    })
+  })
+}
+
+test "the bank hears nothing until the transmission is on disk" {
+  with_server(() => {
+    team = hire_team()
+    reference = team.approved()
+    set_disk_fault(:slow(2s))
+    expect send_seal(team.ann, reference).status() == 200
+    expect becomes_true(10s, () => Peers.received == 1)
+
+    // Drafting, approving and sealing are three saves. The fourth is the start of the transmission,
+    // and the fifth counts the send.
+    expect before Net.connect(_, port) {
+      if port == scenarios.peer_port(0) { synced_saves() >= 4 }
+    }
+
+    expect before Peers.respond(request) {
+      if request.route[0] == "POST" { synced_saves() >= 5 }
+    }
+  })
+}
+
+test "whatever fails, the bank accepts each sealed batch exactly once" {
+  set_time_limit(5m)
+  with_server(() => {
+    team = hire_team()
+    references = [team.approved(), team.approved()]
+    simulate(() => {
+      _ = tasks.map(references, reference => send_seal(team.ann, reference))
+      wait(2s)
+    })
+
+    // A clerk who got no answer seals again.
+    for reference in references { expect send_seal(team.ann, reference).status() is 200 | 409 }
+    expect becomes_true(30m, () => Peers.accepted.size == 2)
+    for reference in references { expect is_transmitted_within(15m, team, reference) }
   })
 }
