@@ -1,5 +1,7 @@
 // Who may do what.
 import error
+import server/api_keys
+import server/http { SignedIn }
 import server/saved_state { Tx }
 import ./batch { Signature }
 import ./duty { Duty }
@@ -13,4 +15,11 @@ pub fn sign_as(state: State, tx: Tx, duty: Duty) -> Signature {
   }
 
   Signature { by: tx.user_id, at: tx.now }
+}
+
+// The team that the bank's keys belong to.
+pub const bank_team = "bank"
+
+pub fn require_bank(tx: Tx, caller: SignedIn<Text>) {
+  if api_keys.team_of(tx.members, caller) != bank_team { fail error.forbidden() }
 }

@@ -2,7 +2,7 @@
 import json { Json }
 import server/store
 import ./bank { Problem }
-import ./contents { Contents }
+import ./contents { Contents, Money }
 
 pub table Status | step: Int {
   draft          | 1
@@ -31,6 +31,7 @@ pub type Batch {
   pub readonly sealed: Signature? = none,
   pub readonly transmission: Transmission? = none,
   pub readonly transmitted_at: Moment? = none,
+  pub readonly acknowledged_at: Moment? = none,
 }
   // Every batch that has left draft was approved, and not by its drafter.
   claim (@approved is none) == (@status is :draft)
@@ -48,8 +49,9 @@ pub type Refusal =
   | not_the_drafter
   | own_batch
   | stale_revision
-  | not_begun
+  | not_sent
   | sent_meanwhile
+  | wrong_total
 
 pub fn Batch.draft(take contents: Contents, drafted: Signature) -> Batch {
   Batch { contents, drafted }
@@ -104,7 +106,7 @@ pub fn Batch.count_send(edit self, earlier_sends: Int) {
   claim if succeeds { @sends() == earlier_sends + 1 }
 
   if @status is not :sealed { fail Refusal.wrong_status(@status) }
-  edit transmission = @transmission else fail Refusal.not_begun
+  edit transmission = @transmission else fail Refusal.not_sent
   if transmission.sends != earlier_sends { fail Refusal.sent_meanwhile }
   transmission.sends += 1
 }
@@ -117,9 +119,24 @@ pub fn Batch.set_problem(edit self, problem: Problem?) {
 
 // This does nothing if the batch is already known to be at the bank.
 pub fn Batch.mark_transmitted(edit self, now: Moment) {
-  if @transmission is none { fail Refusal.not_begun }
+  if @transmission is none { fail Refusal.not_sent }
   if @status is not :sealed { return }
   @set_problem(none)
   @transmitted_at = now
   @status = :transmitted
+}
+
+// An acknowledgment can arrive before the bank's reply to the batch, or when that reply was lost.
+// It then also shows that the batch was transmitted. A repeat changes nothing.
+pub fn Batch.acknowledge(edit self, total: Money, now: Moment) {
+  spec may_be_at_bank = (old @status).step > Status.sealed.step or (old self).sends() > 0
+  claim succeeds == (may_be_at_bank and total == old @contents.total)
+  claim if succeeds { @status is :acknowledged } else { identical(self, old self) }
+
+  if @status.step <= Status.sealed.step and @sends() == 0 { fail Refusal.not_sent }
+  if total != @contents.total { fail Refusal.wrong_total }
+  if @status is :acknowledged { return }
+  @mark_transmitted(now)
+  @acknowledged_at = now
+  @status = :acknowledged
 }

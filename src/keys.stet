@@ -6,12 +6,14 @@ import server/api_keys
 import server/http { Request, Response, SignedIn, Staff }
 import server/members
 import server/verbs { Verbs }
+import ./access { bank_team }
 import ./state { database }
-
-const bank_team = "bank"
 
 // Routes under this take a person's session or their key.
 pub const for_people = http.Options { caller_kinds: ["_", "key"] }
+
+// Routes under this take no person's session or key.
+pub const for_bank = http.Options { caller_kinds: ["team_key"] }
 
 pub fn add_routes(edit router: http.Router<Text>) {
   router.read("GET /keys", list_own)

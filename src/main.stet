@@ -10,6 +10,7 @@ import server/http
 import server/members
 import server/saved_state
 import ./accounts
+import ./acknowledgments
 import ./bank
 import ./batch_routes
 import ./keys
@@ -27,6 +28,7 @@ fn add_routes(edit router: http.Router<Text>, upstream: bank.Bank, settle_time: 
     reports.add_routes(edit group)
   })
 
+  router.with(keys.for_bank, group => acknowledgments.add_routes(edit group))
   router.background(() => transmit.run(upstream, settle_time))
   router.health("/healthz", () => true)
 }

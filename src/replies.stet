@@ -17,6 +17,7 @@ pub data Summary is Json {
   sealed: Signature?,
   transmission: Transmission?,
   transmitted_at: Moment?,
+  acknowledged_at: Moment?,
 }
 
 pub fn summary(reference: Str, batch: Batch) -> Summary {
@@ -32,6 +33,7 @@ pub fn summary(reference: Str, batch: Batch) -> Summary {
     sealed: batch.sealed,
     transmission: batch.transmission,
     transmitted_at: batch.transmitted_at,
+    acknowledged_at: batch.acknowledged_at,
   }
 }
 
@@ -46,7 +48,8 @@ pub fn refused(refusal: Refusal) -> error.Error {
       error.forbidden("Only its drafter revises a batch.", code: "not_the_drafter")
     :own_batch => error.forbidden("Someone else has to approve your batch.", code: "own_batch")
     :stale_revision => error.conflict("That isn't the draft's revision.", code: "stale_revision")
-    :not_begun => error.conflict("The batch hasn't been sent to the bank.", code: "not_sent")
+    :not_sent => error.conflict("The batch hasn't been sent to the bank.", code: "not_sent")
     :sent_meanwhile => error.conflict("The batch was sent meanwhile.", code: "sent_meanwhile")
+    :wrong_total => error.conflict("That isn't the batch's total.", code: "wrong_total")
   }
 }

@@ -58,7 +58,10 @@ pub State is saved_state.Stored {
     forward = batches.all_changes(before.batches, (_, was, now) => {
       batch = now else return true
       earlier = was else return batch.status is :draft
-      0 <= batch.status.step - earlier.status.step <= 1
+
+      // An early acknowledgment takes two steps in one change.
+      is_early = earlier.status is :sealed and earlier.sends() > 0 and batch.status is :acknowledged
+      is_early or 0 <= batch.status.step - earlier.status.step <= 1
     })
 
     kept_forward = tx.keeps_rule("a batch starts as a draft and only moves forward", forward)

@@ -97,3 +97,10 @@ test "a transmission is never forgotten" {
   expect may_change("", sealed(), sent(0)) and may_change("", sent(1), sent(2))
   expect not may_change("", sent(0), sealed()) and not may_change("", sent(1), sent(0))
 }
+
+test "only a batch that has been sent goes straight from sealed to acknowledged" {
+  var acknowledged = sent(1)
+  acknowledged.acknowledge(1.00, Moment.epoch())
+  expect may_change("", sent(1), acknowledged) and not may_change("", sent(0), acknowledged)
+  expect not may_change("", acknowledged, sent(1))
+}
