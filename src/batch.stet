@@ -117,6 +117,11 @@ pub fn Batch.set_problem(edit self, problem: Problem?) {
   if edit @transmission is some(transmission) { transmission.problem = problem }
 }
 
+pub fn Batch.retry(edit self) {
+  if @status is not :sealed { fail Refusal.wrong_status(@status) }
+  @set_problem(none)
+}
+
 // This does nothing if the batch is already known to be at the bank.
 pub fn Batch.mark_transmitted(edit self, now: Moment) {
   if @transmission is none { fail Refusal.not_sent }

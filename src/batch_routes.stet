@@ -1,7 +1,7 @@
 // The routes by which the finance team works on batches.
 import error
 import json { Json }
-import server/http { Created, Reply, Request, Response, SignedIn }
+import server/http { Accepted, Created, Reply, Request, Response, SignedIn }
 import server/verbs { Verbs }
 import ./access
 import ./batch { Batch }
@@ -21,6 +21,7 @@ pub fn add_routes(edit router: http.Router<Text>) {
 
   router.write("POST /batches/:reference/approve", approve)
   router.write("POST /batches/:reference/seal", seal)
+  router.write("POST /batches/:reference/retry", retry)
 }
 
 data Draft is Json { title: Label, payments: Payments }
@@ -65,5 +66,15 @@ fn seal(caller: SignedIn<Text>, request: Request, reference: Str) -> Response {
     sealed = state.step(reference, batch => batch.seal(signature))
     transmit.schedule(edit tx, reference)
     replies.show(reference, sealed)
+  })
+}
+
+// This only brings the next try forward. That asks the bank first, as every try does.
+fn retry(caller: SignedIn<Text>, request: Request, reference: Str) -> Response {
+  database.write(request, caller, (state, tx) => {
+    _ = access.sign_as(state, tx, :operator)
+    batch = state.step(reference, batch => batch.retry())
+    transmit.schedule(edit tx, reference)
+    Accepted(summary(reference, batch)).respond()
   })
 }

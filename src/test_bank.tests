@@ -2,6 +2,7 @@
 import json
 import server/scenarios { FakeResponse, PeerRequest, Peers }
 import ./bank { Order, Receipt }
+import ./contents { Money }
 
 // How it treats a batch that it's sent.
 // - `slow_to_reply`: it accepts the batch, but takes 15 s to say so.
@@ -17,6 +18,10 @@ pub shared data TestBank {
 }
 
 pub fn TestBank.set_habit(edit self, habit: Habit) { @habit = habit }
+
+pub fn TestBank.has_from_before(edit self, reference: Str, total: Money) {
+  @accepted[reference] = Order { reference, total, payments: [] }
+}
 
 fn receipt_for(order: Order) -> Text {
   json.encode(Receipt { reference: order.reference, total: order.total })

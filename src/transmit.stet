@@ -15,8 +15,12 @@ import ./state { database, State }
 type Queue {}
 Queue is jobs.Queue { name = "transmissions" }
 
-// Call this in the change that seals the batch.
-pub inline fn schedule(edit tx: Tx, reference: Str) { Queue {}.add(edit tx, reference, reference) }
+// Has a sealed batch tried as soon as this change is saved. It never gets a second job, so a try
+// starts only after the one before has ended, which the wait in `deliver` relies on.
+pub inline fn schedule(edit tx: Tx, reference: Str) {
+  Queue {}.retry_now_for(edit tx, reference)
+  if Queue {}.count_for(tx, reference) == 0 { Queue {}.add(edit tx, reference, reference) }
+}
 
 // Transmits batches until the server stops. `settle_time` is the longest that the bank may take to
 // act on a request, once the service has stopped sending it.

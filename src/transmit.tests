@@ -1,6 +1,6 @@
 import server/scenarios {
-  Peers, becomes_true, checkpoint, consistently, kill, move_clock, power_loss, send_sigterm,
-  set_disk_fault, set_peer, start, stored_rows, wait,
+  Peers, TestClient, becomes_true, checkpoint, consistently, day, kill, move_clock, power_loss,
+  send_sigterm, set_disk_fault, set_peer, start, stored_rows, wait,
 }
 import ./office { Team, hire_team, send_seal, with_server }
 import ./test_bank { Habit, TestBank }
@@ -148,5 +148,103 @@ test "whatever fails, the bank accepts each sealed batch exactly once" {
     for reference in references { expect send_seal(team.ann, reference).status() is 200 | 409 }
     expect becomes_true(30m, () => Peers.accepted.size == 2)
     for reference in references { expect is_transmitted_within(15m, team, reference) }
+  })
+}
+
+fn retry(operator: TestClient, reference: Str) -> Int {
+  operator.post("/batches/{reference}/retry", "").status()
+}
+
+test "only an operator retries, and only a batch that is waiting for the bank" {
+  with_server(() => {
+    team = hire_team()
+    transmitted = team.sealed()
+    expect is_transmitted_within(1s, team, transmitted)
+    set_peer("bank", :down)
+    sealed = team.sealed()
+    expect [team.ann, team.bo, team.cy].map(client => retry(client, sealed)) == [403, 403, 202]
+    for reference in [team.drafted(), team.approved(), transmitted] {
+      expect retry(team.cy, reference) == 409
+    }
+
+    expect retry(team.cy, "nothing") == 404
+  })
+}
+
+test "after a long outage, a retry sends the batch at once" {
+  with_server(() => {
+    team = hire_team()
+    set_peer("bank", :down)
+    reference = team.sealed()
+    wait(day * 5)
+
+    // By now, tries are minutes apart. Let one go by.
+    since = checkpoint()
+    expect becomes_true(20m, () => since.was_logged("connection refused"))
+    wait(1s)
+    set_peer("bank", :ok)
+    expect consistently(10s, () => Peers.received == 0)
+    expect retry(team.cy, reference) == 202
+    expect is_transmitted_within(2s, team, reference)
+  })
+}
+
+test "a batch that the bank refuses waits for an operator" {
+  with_server(() => {
+    team = hire_team()
+    reference = send_to_bank_that(:refuses, team)
+    wait(1h)
+    expect team.look_at(reference).text_at("transmission.problem") == "refused"
+    expect Peers.received == 1
+
+    expect retry(team.cy, reference) == 202
+    expect not team.look_at(reference).contains("problem")
+    expect is_transmitted_within(70s, team, reference)
+  })
+}
+
+test "a batch isn't sent if the bank already has its reference, as after a restore" {
+  with_server(() => {
+    team = hire_team()
+    (same, different) = (team.approved(), team.approved())
+    Peers.has_from_before(same, 1250.75)
+    Peers.has_from_before(different, 99.00)
+    for reference in [same, different] { expect send_seal(team.ann, reference).status() == 200 }
+    wait(5s)
+    expect retry(team.cy, different) == 202
+    wait(5m)
+    expect Peers.received == 0 and team.status_of(same) == "transmitted"
+    expect team.look_at(different).text_at("transmission.problem") == "total_differs"
+  })
+}
+
+test "operators who retry during a send, and all at once, don't cause a second" {
+  set_time_limit(5m)
+  with_server(() => {
+    team = hire_team()
+    reference = send_to_bank_that(each(Habit.slow_to_reply, Habit.slow_to_file), team)
+    simulate(only: [], () => {
+      for _ in 0..3 {
+        expect tasks.map_index(3, _ => retry(team.cy, reference)) == [202, 202, 202]
+        wait(2s)
+      }
+    })
+
+    expect is_transmitted_within(70s, team, reference) and Peers.received == 1
+  })
+}
+
+test "a bank that gets half of its calls wrong still accepts each batch exactly once" (seed: u8) {
+  set_time_limit(5m)
+  with_server(() => {
+    team = hire_team()
+    set_peer("bank", :flaky(50))
+    references = List.filled_by(3, _ => team.sealed())
+    wait(1s * (seed % 40))
+    restart_after(:power_loss)
+    wait(3m)
+    set_peer("bank", :ok)
+    for reference in references { expect is_transmitted_within(15m, team, reference) }
+    expect Peers.accepted.size == 3
   })
 }
