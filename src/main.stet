@@ -4,6 +4,7 @@ import client
 import cores
 import settings
 import system
+import web
 import server/auth
 import server/config
 import server/http
@@ -18,6 +19,11 @@ import ./people
 import ./reports
 import ./state { admin_role, database }
 import ./transmit
+
+// So the claims of `transmit.deliver` cover everything that the service says to the bank.
+claim never uses bank.Bank.submit except [transmit.deliver]
+claim never uses bank.Bank.has_accepted except [transmit.deliver]
+claim never uses web.Http.send except [bank.Bank.submit, bank.Bank.has_accepted]
 
 fn add_routes(edit router: http.Router<Text>, upstream: bank.Bank, settle_time: Duration) {
   accounts.add_routes(edit router)

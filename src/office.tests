@@ -37,7 +37,7 @@ pub fn hire(name: Str, duties: [Text]) -> TestClient {
 fn new_key(name: Str, path: Str) -> TestClient {
   wanted = json.object().put("label", "a script").put("password", "{name} password").finish()
   key = log_in(name).post(path, wanted).text_at("key")
-  anonymous().with_header("authorization", "Bearer {key}")
+  as_user("{name}-key").with_header("authorization", "Bearer {key}")
 }
 
 pub fn key_for(name: Str) -> TestClient { new_key(name, "/keys") }

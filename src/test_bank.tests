@@ -19,6 +19,8 @@ pub shared data TestBank {
 
 pub fn TestBank.set_habit(edit self, habit: Habit) { @habit = habit }
 
+pub fn TestBank.forget_everything(edit self) { self = TestBank {} }
+
 pub fn TestBank.has_from_before(edit self, reference: Str, total: Money) {
   @accepted[reference] = Order { reference, total, payments: [] }
 }
