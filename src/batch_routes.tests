@@ -27,6 +27,9 @@ test "a draft with no payments, or a bad one, is refused" {
       payment_of("0.001"),
       payment_of("92233720368547758.08"),
       payment_of("1").replace("Acme", " "),
+      payment_of("1").replace("Acme", "a".repeat(141)),
+      payment_of("1").replace("Acme", `Ac\nme`),
+      payment_of("1").replace("Acme", `Ac\u202eme`),
       payment_of("1").replace("GB1", "gb 1"),
     ] {
       expect ann.post("/batches", batch_of(payments)).status() == 400

@@ -8,10 +8,15 @@ pub const max_payments = 10_000
 pub type Money = Decimal(2)
 pub type Amount = Money where it > 0
 
-pub type Label = Text
-  where 1 <= it.char_count() <= 140 and not it.is_blank(), "takes 1 to 140 characters"
+// A line break or a change of direction could make a name look like another to an approver.
+fn is_plain_line(text: Str) -> Bool {
+  text.char_count() <= 140 and not text.chars.any(char => char.is_unsafe_to_print())
+}
 
-pub type Memo = Text where it.char_count() <= 140, "takes at most 140 characters"
+pub type Label = Text
+  where is_plain_line(it) and not it.is_blank(), "takes 1 to 140 printable characters"
+
+pub type Memo = Text where is_plain_line(it), "takes at most 140 printable characters"
 
 // An IBAN, which is at most 34 characters long, or a national account number.
 pub type Account = Text
