@@ -1,5 +1,5 @@
 import server/scenarios
-import ./office { admin, bank_caller, hire, key_for, march, with_server }
+import ./office { add_person, admin, bank_caller, hire, key_for, march, with_server }
 
 with scenarios
 
@@ -14,6 +14,16 @@ test "a key acts as its owner until they revoke it" {
     expect bo.delete("/keys/{id}").status() == 404
     expect ann.delete("/keys/{id}").status() == 204
     expect anns_key.post("/batches", march).status() == 401
+  })
+}
+
+test "a key ends when its owner is dismissed" {
+  with_server(() => {
+    id = add_person("ann", ["clerk"])
+    anns_key = key_for("ann")
+    expect anns_key.get("/batches").status() == 200
+    expect admin().delete("/people/{id}").status() == 204
+    expect anns_key.get("/batches").status() == 401
   })
 }
 
