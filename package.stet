@@ -7,3 +7,6 @@ limits src/main.stet
   may read $BACKUP_SENT
   // `including` lets an operator link a subfolder to another disk, which they name in MORE_DATA.
   may edit ($DATA or data) including $MORE_DATA
+
+limits fake_bank/main.stet
+  may listen on 127.0.0.1:($BANK_PORT or 8081)
