@@ -10,8 +10,8 @@ import ./replies { summary }
 import ./state { database }
 import ./transmit
 
-// These have room for the most payments, each with its longest texts, all escaped.
-const whole_batch = http.Options { max_body: 40 << 20, cpu: 5s }
+// This has room for the most payments, each with its longest texts, all escaped.
+const whole_batch = http.Options { max_body: 40 << 20 }
 
 pub fn add_routes(edit router: http.Router<Text>) {
   router.with(whole_batch, group => {

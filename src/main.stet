@@ -29,12 +29,16 @@ fn add_routes(edit router: http.Router<Text>, upstream: bank.Bank, settle_time: 
   accounts.add_routes(edit router)
   people.add_routes(edit router)
   keys.add_routes(edit router)
-  router.with(keys.for_people, group => {
-    batch_routes.add_routes(edit group)
-    reports.add_routes(edit group)
+
+  // Any step rewrites the batch's row, and the largest takes longer than the usual limit allows.
+  router.with(http.Options { cpu: 5s }, batches => {
+    batches.with(keys.for_bank, group => acknowledgments.add_routes(edit group))
+    batches.with(keys.for_people, group => {
+      batch_routes.add_routes(edit group)
+      reports.add_routes(edit group)
+    })
   })
 
-  router.with(keys.for_bank, group => acknowledgments.add_routes(edit group))
   router.background(() => transmit.run(upstream, settle_time))
   router.health("/healthz", () => true)
 }
