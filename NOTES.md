@@ -1,9 +1,17 @@
 # Notes
 
 ## Open questions
-- **What is the bank's real protocol?** SPEC.md gives none, so the service speaks one of its own.
+- **What is the bank's real protocol?** SPEC.md gives none, so README.md describes one of our own.
+  Only src/bank.stet would have to change.
 - **How late can the bank act on a request?** A bank that says "unknown reference" may still be
-  working on an earlier request. The service takes it that this ends within a set time.
+  working on an earlier send. We take it that this ends within `BANK_SETTLE_TIME`, a minute by
+  default. If the real bank can be slower and doesn't drop repeats, raise that, or it may pay twice.
+- **May an approved batch be edited before it's sealed?** We say no. It can't go back to draft, so
+  the edit would be paid without approval.
+- **Can a batch be canceled?** SPEC.md has no such state, so there's none. Leave an unwanted batch
+  unsealed. A sealed one is sent however long the bank is down.
+- **Is the admin trusted?** We say yes. They choose each person's first password, and could make two
+  accounts for one person, who could then approve their own batch.
 
 ## What must always hold
 1. The bank never accepts a batch twice, whenever the service is stopped.
@@ -13,3 +21,26 @@
 5. What is paid is what was approved: a batch's contents never change once it has left draft.
 6. A batch's total is exactly the sum of its payments.
 7. An acknowledgment with an unknown reference or the wrong total is refused, and changes nothing.
+
+## Other rules
+- Amounts are in one currency, are over zero, and have at most two places. A draft whose total would
+  be over 92,233,720,368,547,758.07 gets 400 `total_too_large`.
+- A title, a payee or a memo is one line of at most 140 printable characters. An account is 1 to 34
+  capital letters and digits, and its check digits aren't tested.
+- Two payments or batches that look alike are both paid.
+- Each revision raises a draft's `revision`, and approving any other gets 409 `stale_revision`.
+- Someone may have several duties, or none. Everyone who is signed in, but for the bank, may read
+  every batch. An admin has no duties, and can't be given any.
+- A person's keys end when they change their password or are dismissed. A dismissal is final. The
+  bank's keys last until an admin revokes them.
+- A batch stays `sealed` until the bank says that it has it, and `transmission.problem` says why the
+  last try failed. After `no_answer`, `unclear_answer` or `not_authorized`, the service tries again
+  by itself, with waits that grow to ten minutes. After `refused` or `total_differs`, it waits for an
+  operator's retry.
+- A retry by hand doesn't skip the question to the bank, or the wait after an earlier send. It gets
+  409 unless the batch is `sealed`.
+- A batch is never sent if the bank has its reference with another total (`total_differs`).
+- An acknowledgment gets 404 `unknown_reference`, 409 `not_sent` or 409 `wrong_total`, tested in that
+  order. A repeat of a right one gets 200, and changes nothing.
+- Lists are oldest first, 50 to a page unless `limit` says otherwise, and at most 200.
+- The sheet puts a ' before a cell that a spreadsheet would run or alter, such as `=1+1` or `0012`.
