@@ -23,7 +23,7 @@ import ./transmit
 // So the claims of `transmit.deliver` cover everything that the service says to the bank.
 claim never uses bank.Bank.submit except [transmit.deliver]
 claim never uses bank.Bank.has_accepted except [transmit.deliver]
-claim never uses web.Http.send except [bank.Bank.submit, bank.Bank.has_accepted]
+claim never uses web.Http except [bank.Bank.submit, bank.Bank.has_accepted]
 
 fn add_routes(edit router: http.Router<Text>, upstream: bank.Bank, settle_time: Duration) {
   accounts.add_routes(edit router)

@@ -56,6 +56,10 @@ fn deliver(bank: Bank, settle_time: Duration, reference: Str) {
 
   // If there was an earlier send, that word came after the bank had had time to act on it.
   claim before count_send(_, earlier_sends) {
+    any begin(_) returned saved { earlier_sends == saved.sends() }
+  }
+
+  claim before count_send(_, earlier_sends) {
     if earlier_sends > 0 {
       wait_for(settle_time) returned _
         and after wait_for(_) returned _ { Bank.has_accepted(_, reference, _) returned false }
