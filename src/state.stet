@@ -2,7 +2,7 @@
 import error
 import server/saved_state { Tx }
 import server/store
-import ./batch { Batch, Refusal }
+import ./batch { Batch, Refusal, Signature, Status }
 import ./duty { Duty }
 import ./replies
 
@@ -36,6 +36,11 @@ pub fn State.step(edit self, reference: Str, step: fn(edit Batch) fails Refusal)
   step(edit batch) catch refusal { fail replies.refused(refusal) }
   if batch != earlier { @batches.put(reference, batch) }  // A row can be megabytes long.
   batch
+}
+
+// Whether a change took a batch to this status, or past it.
+fn reaches(status: Status, earlier: Batch, batch: Batch) -> Bool {
+  earlier.status.step < status.step <= batch.status.step
 }
 
 pub const database = saved_state.Database<State>.new()
@@ -89,6 +94,38 @@ pub State is saved_state.Stored {
     kept_signatures =
       tx.keeps_rule("a clerk drafts and an approver approves, in person", truly_signed)
     proved require kept_signatures
+
+    truly_sealed = batches.all_changes(before.batches, (_, was, now) => {
+      batch = now else return true
+      earlier = was else return batch.sealed is none
+      if not reaches(:sealed, earlier, batch) { return batch.sealed == earlier.sealed }
+      batch.sealed == Signature { by: tx.user_id, at: tx.now }
+        and before.has_duty(tx.user_id, :clerk)
+    })
+
+    kept_seal = tx.keeps_rule("a clerk seals in person, and the seal never changes", truly_sealed)
+    proved require kept_seal
+
+    truly_timed = batches.all_changes(before.batches, (_, was, now) => {
+      batch = now else return true
+      earlier = was else return batch.transmitted_at is none and batch.acknowledged_at is none
+      transmitted_at: Moment? = if reaches(:transmitted, earlier, batch) {
+        tx.now
+      } else {
+        earlier.transmitted_at
+      }
+
+      acknowledged_at: Moment? = if reaches(:acknowledged, earlier, batch) {
+        tx.now
+      } else {
+        earlier.acknowledged_at
+      }
+
+      batch.transmitted_at == transmitted_at and batch.acknowledged_at == acknowledged_at
+    })
+
+    kept_times = tx.keeps_rule("a step's time is saved with it, and never changes", truly_timed)
+    proved require kept_times
 
     sends_remembered = batches.all_changes(before.batches, (_, was, now) => {
       (some(earlier), some(batch)) = (was, now) else return true

@@ -3,6 +3,9 @@
 import ./batch { Signature }
 import ./contents { Contents, Money, Payment }
 
+// Every change here is made at the epoch, so this is the wrong time for it to save.
+const another_time = Moment.epoch() + 1h
+
 fn signed(by: Str) -> Signature { Signature { by, at: Moment.epoch() } }
 
 fn paying(cents: Int) -> Contents {
@@ -20,9 +23,9 @@ fn approved(approver: Str = "bo", cents: Int = 100) -> Batch {
   batch
 }
 
-fn sealed(cents: Int = 100) -> Batch {
+fn sealed(signature: Signature = signed("ann"), cents: Int = 100) -> Batch {
   var batch = approved(cents: cents)
-  batch.seal(signed("ann")) catch _ { panic("an approved batch can be sealed") }
+  batch.seal(signature) catch _ { panic("an approved batch can be sealed") }
   batch
 }
 
@@ -81,6 +84,17 @@ test "a clerk drafts and an approver approves, in person" {
   expect not may_change("di", approved("bo"), approved("di"))
 }
 
+test "a clerk seals in person, and the seal never changes" {
+  expect may_change("di", approved(), sealed(signed("di")))
+  expect not may_change("di", approved(), sealed(signed("ann")))
+  expect not may_change("bo", approved(), sealed(signed("bo")))
+  expect not may_change("", approved(), sealed(signed("")))
+  expect not may_change("di", sealed(), sealed(signed("di")))
+
+  misdated = sealed(Signature { by: "ann", at: another_time })
+  expect not may_change("ann", approved(), misdated) and not may_change("ann", misdated, sealed())
+}
+
 fn sent(times: Int) -> Batch {
   var batch = sealed()
   {
@@ -99,8 +113,30 @@ test "a transmission is never forgotten" {
 }
 
 test "only a batch that has been sent goes straight from sealed to acknowledged" {
-  var acknowledged = sent(1)
-  acknowledged.acknowledge(1.00, Moment.epoch())
-  expect may_change("", sent(1), acknowledged) and not may_change("", sent(0), acknowledged)
-  expect not may_change("", acknowledged, sent(1))
+  early = acknowledged(sent(1))
+  expect may_change("", sent(1), early) and not may_change("", sent(0), early)
+  expect not may_change("", early, sent(1))
+}
+
+fn transmitted(at: Moment = Moment.epoch()) -> Batch {
+  var batch = sent(1)
+  batch.mark_transmitted(at) catch _ { panic("a batch that was sent can be transmitted") }
+  batch
+}
+
+fn acknowledged(take batch: Batch, at: Moment = Moment.epoch()) -> Batch {
+  batch.acknowledge(1.00, at) catch _ { panic("a batch that was sent can be acknowledged") }
+  batch
+}
+
+test "a step's time is saved with it, and never changes" {
+  expect may_change("", sent(1), transmitted())
+  expect not may_change("", sent(1), transmitted(another_time))
+  expect not may_change("", transmitted(another_time), transmitted())
+
+  late = transmitted(another_time)
+  expect may_change("", late, acknowledged(late))
+  expect not may_change("", late, acknowledged(transmitted()))
+  expect not may_change("", late, acknowledged(late, another_time))
+  expect not may_change("", acknowledged(late, another_time), acknowledged(late))
 }
