@@ -7,7 +7,7 @@ import ./access
 import ./batch { Batch }
 import ./contents { Contents, Label, Payments }
 import ./replies { summary }
-import ./state { database }
+import ./state { State, database }
 import ./transmit
 
 // This has room for the most payments, each with its longest texts, all escaped.
@@ -54,6 +54,10 @@ fn revise(caller: SignedIn<Text>, request: Request, reference: Str, wanted: Draf
 data Approval is Json { revision: Int }
 
 fn approve(caller: SignedIn<Text>, request: Request, reference: Str, read: Approval) -> Response {
+  // It approves only the batch and the revision that the approver named.
+  claim before State.step(_, stepped, _) { stepped == reference }
+  claim before Batch.approve(_, _, revision) { revision == read.revision }
+
   database.write(request, caller, (state, tx) => {
     approval = access.sign_as(state, tx, :approver)
     replies.show(reference, state.step(reference, batch => batch.approve(approval, read.revision)))

@@ -13,6 +13,7 @@ import server/saved_state
 import ./accounts
 import ./acknowledgments
 import ./bank
+import ./batch
 import ./batch_routes
 import ./keys
 import ./people
@@ -24,6 +25,9 @@ import ./transmit
 claim never uses bank.Bank.submit except [transmit.deliver]
 claim never uses bank.Bank.has_accepted except [transmit.deliver]
 claim never uses web.Http except [bank.Bank.submit, bank.Bank.has_accepted]
+
+// So an approval always names the revision that its approver read.
+claim never uses batch.Batch.approve except [batch_routes.approve]
 
 fn add_routes(edit router: http.Router<Text>, upstream: bank.Bank, settle_time: Duration) {
   accounts.add_routes(edit router)

@@ -81,6 +81,16 @@ pub State is saved_state.Stored {
     kept_contents = tx.keeps_rule("only a draft changes, and only by its drafter", contents_fixed)
     proved require kept_contents
 
+    // An approver names the revision that they read, so no two contents may share a number.
+    numbered = batches.all_changes(before.batches, (_, was, now) => {
+      (some(earlier), some(batch)) = (was, now) else return true
+      if batch.status is :draft and batch.revision > earlier.revision { return true }
+      batch.revision == earlier.revision and batch.contents == earlier.contents
+    })
+
+    kept_numbers = tx.keeps_rule("each change to a draft raises its revision", numbered)
+    proved require kept_numbers
+
     // A Batch's own claims say that these are two people, and this that they're the real ones.
     truly_signed = batches.all_changes(before.batches, (_, was, now) => {
       batch = now else return true

@@ -17,6 +17,12 @@ fn draft(drafter: Str = "ann", cents: Int = 100) -> Batch {
   Batch.draft(paying(cents), signed(drafter))
 }
 
+fn revised(cents: Int) -> Batch {
+  var batch = draft()
+  batch.revise("ann", paying(cents)) catch _ { panic("a draft can be revised") }
+  batch
+}
+
 fn approved(approver: Str = "bo", cents: Int = 100) -> Batch {
   var batch = draft(cents: cents)
   batch.approve(signed(approver), 1) catch _ { panic("a draft can be approved") }
@@ -38,61 +44,85 @@ fn staffed() -> State {
   state
 }
 
-fn is_allowed(user_id: Str, before: State, after: State) -> Bool {
+// Returns the name of the first rule that a change breaks. Rules overlap, so a test that only saw a
+// refusal wouldn't notice that its own rule had gone.
+fn broken_rule(user_id: Str, before: State, after: State) -> Text? {
   var tx = saved_state.fake_tx(user_id, Moment.epoch())
   saved_state.run_rules(before, after, edit tx)
-  tx.broken_rule is none
+  tx.broken_rule.map(broken => "{broken.text()}")
 }
 
-fn may_change(user_id: Str, was: Batch?, now: Batch?) -> Bool {
+fn broken_by(user_id: Str, was: Batch?, now: Batch?) -> Text? {
   var before = staffed()
   if was is some(batch) { before.batches.put("r", batch) }
   var after = copy before
   if now is some(batch) { after.batches.put("r", batch) } else { after.batches.remove("r") }
-  is_allowed(user_id, before, after)
+  broken_rule(user_id, before, after)
+}
+
+fn may_change(user_id: Str, was: Batch?, now: Batch?) -> Bool {
+  broken_by(user_id, was, now) is none
 }
 
 test "only an admin gives or takes a duty" {
   before = staffed()
   var after = copy before
   after.duties.put("ann", [:clerk, :approver])
-  expect not is_allowed("ann", before, after)
+  expect broken_rule("ann", before, after) == "only an admin gives or takes a duty"
 }
 
-test "a batch is never removed" { expect not may_change("ann", draft(), none) }
+test "a batch is never removed" {
+  expect broken_by("ann", draft(), none) == "a batch is never removed"
+}
 
 test "a batch starts as a draft and only moves forward" {
-  expect may_change("ann", none, draft()) and not may_change("ann", none, approved())
-  expect may_change("ann", approved(), sealed()) and not may_change("ann", sealed(), approved())
-  expect not may_change("bo", draft(), sealed())
+  rule = "a batch starts as a draft and only moves forward"
+  expect may_change("ann", none, draft())
+  expect broken_by("ann", none, approved()) == rule
+  expect may_change("ann", approved(), sealed())
+  expect broken_by("ann", sealed(), approved()) == rule
+  expect broken_by("bo", draft(), sealed()) == rule
 }
 
 test "only a draft changes, and only by its drafter" {
-  expect may_change("ann", draft(), draft(cents: 5))
-  expect not may_change("di", draft(), draft(cents: 5))
-  expect not may_change("ann", draft(), draft("di"))
-  expect not may_change("bo", draft(), approved(cents: 5))
-  expect not may_change("ann", approved(), approved(cents: 5))
-  expect not may_change("ann", sealed(), sealed(cents: 5))
+  rule = "only a draft changes, and only by its drafter"
+  expect may_change("ann", draft(), revised(5))
+  expect broken_by("di", draft(), revised(5)) == rule
+  expect broken_by("ann", draft(), draft("di")) == rule
+  expect broken_by("bo", draft(), approved(cents: 5)) == rule
+  expect broken_by("ann", approved(), approved(cents: 5)) == rule
+  expect broken_by("ann", sealed(), sealed(cents: 5)) == rule
+}
+
+test "each change to a draft raises its revision" {
+  rule = "each change to a draft raises its revision"
+  expect broken_by("ann", draft(), draft(cents: 5)) == rule
+  expect broken_by("ann", revised(5), revised(6)) == rule
+  expect broken_by("ann", revised(100), draft()) == rule
+  expect broken_by("bo", revised(100), approved()) == rule
 }
 
 test "a clerk drafts and an approver approves, in person" {
-  expect not may_change("di", none, draft("ann")) and not may_change("bo", none, draft("bo"))
+  rule = "a clerk drafts and an approver approves, in person"
+  expect broken_by("di", none, draft("ann")) == rule
+  expect broken_by("bo", none, draft("bo")) == rule
   expect may_change("bo", draft(), approved("bo"))
-  expect not may_change("di", draft(), approved("bo"))
-  expect not may_change("cy", draft(), approved("cy"))
-  expect not may_change("di", approved("bo"), approved("di"))
+  expect broken_by("di", draft(), approved("bo")) == rule
+  expect broken_by("cy", draft(), approved("cy")) == rule
+  expect broken_by("di", approved("bo"), approved("di")) == rule
 }
 
 test "a clerk seals in person, and the seal never changes" {
+  rule = "a clerk seals in person, and the seal never changes"
   expect may_change("di", approved(), sealed(signed("di")))
-  expect not may_change("di", approved(), sealed(signed("ann")))
-  expect not may_change("bo", approved(), sealed(signed("bo")))
-  expect not may_change("", approved(), sealed(signed("")))
-  expect not may_change("di", sealed(), sealed(signed("di")))
+  expect broken_by("di", approved(), sealed(signed("ann"))) == rule
+  expect broken_by("bo", approved(), sealed(signed("bo"))) == rule
+  expect broken_by("", approved(), sealed(signed(""))) == rule
+  expect broken_by("di", sealed(), sealed(signed("di"))) == rule
 
   misdated = sealed(Signature { by: "ann", at: another_time })
-  expect not may_change("ann", approved(), misdated) and not may_change("ann", misdated, sealed())
+  expect broken_by("ann", approved(), misdated) == rule
+  expect broken_by("ann", misdated, sealed()) == rule
 }
 
 fn sent(times: Int) -> Batch {
@@ -108,14 +138,18 @@ fn sent(times: Int) -> Batch {
 }
 
 test "a transmission is never forgotten" {
+  rule = "a transmission is never forgotten"
   expect may_change("", sealed(), sent(0)) and may_change("", sent(1), sent(2))
-  expect not may_change("", sent(0), sealed()) and not may_change("", sent(1), sent(0))
+  expect broken_by("", sent(0), sealed()) == rule
+  expect broken_by("", sent(1), sent(0)) == rule
 }
 
 test "only a batch that has been sent goes straight from sealed to acknowledged" {
+  rule = "a batch starts as a draft and only moves forward"
   early = acknowledged(sent(1))
-  expect may_change("", sent(1), early) and not may_change("", sent(0), early)
-  expect not may_change("", early, sent(1))
+  expect may_change("", sent(1), early)
+  expect broken_by("", sent(0), early) == rule
+  expect broken_by("", early, sent(1)) == rule
 }
 
 fn transmitted(at: Moment = Moment.epoch()) -> Batch {
@@ -130,13 +164,14 @@ fn acknowledged(take batch: Batch, at: Moment = Moment.epoch()) -> Batch {
 }
 
 test "a step's time is saved with it, and never changes" {
+  rule = "a step's time is saved with it, and never changes"
   expect may_change("", sent(1), transmitted())
-  expect not may_change("", sent(1), transmitted(another_time))
-  expect not may_change("", transmitted(another_time), transmitted())
+  expect broken_by("", sent(1), transmitted(another_time)) == rule
+  expect broken_by("", transmitted(another_time), transmitted()) == rule
 
   late = transmitted(another_time)
   expect may_change("", late, acknowledged(late))
-  expect not may_change("", late, acknowledged(transmitted()))
-  expect not may_change("", late, acknowledged(late, another_time))
-  expect not may_change("", acknowledged(late, another_time), acknowledged(late))
+  expect broken_by("", late, acknowledged(transmitted())) == rule
+  expect broken_by("", late, acknowledged(late, another_time)) == rule
+  expect broken_by("", acknowledged(late, another_time), acknowledged(late)) == rule
 }
