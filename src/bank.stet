@@ -1,6 +1,7 @@
 // The calls that the service makes to the bank. README.md describes the bank's side of them.
 import json { Json }
 import web
+import server/store
 import ./contents { Contents, Money, Payment }
 
 // Why a call didn't settle anything. Unless it needs a person, another try may go better.
@@ -17,29 +18,65 @@ pub Problem is Json
 // A batch, as the bank is sent it.
 pub data Order is Json { reference: Text, total: Money, payments: List<Payment> }
 
-// The bank's word that it has accepted a batch.
+// How the bank names a batch that it has accepted, in a response or an acknowledgment.
 pub data Receipt is Json { reference: Text, total: Money }
+
+// The bank's word that it has accepted a batch. Only this module can make one, and only from a
+// response. Don't give it a format other than the store's, or any module could forge one.
+pub type Acceptance { pub readonly reference: Text, pub readonly total: Money }
+
+pub Acceptance is store.Row
+pub Acceptance is Equal
 
 const call_timeout = 20s
 
 pub type Bank { api: web.Client }
 
-pub fn from_settings() -> Bank {
-  api = web.from_env(url: "BANK_URL", bearer: "BANK_TOKEN")
+pub fn Bank.new(take api: web.Client) -> Bank {
   Bank { api: web.Client { ..api, timeout: call_timeout } }
 }
 
-// Returns whether the bank has accepted this batch. It fails unless the bank says so either way.
-pub fn Bank.has_accepted(self, reference: Str, total: Money) -> Bool {
+pub fn from_settings() -> Bank {
+  Bank.new(web.from_env(url: "BANK_URL", bearer: "BANK_TOKEN"))
+}
+
+// Whether the latest call was answered with a receipt for this batch.
+spec fn bank_confirmed(reference: Str, total: Money) -> Bool {
+  last web.Client.send returned :response(response)
+    and 200 <= response.status <= 299
+    and response.body.utf8() is some(body)
+    and json.try_decode<Receipt>(body) is some(receipt)
+    and receipt.reference == reference
+    and receipt.total == total
+}
+
+// Whether the latest call was answered with the bank's own word that it has no such batch.
+spec fn bank_denied() -> Bool {
+  last web.Client.send returned :response(response)
+    and response.status == 404
+    and response.body.utf8() is some(body)
+    and json.try_decode<Complaint>(body)?.error == "unknown_reference"
+}
+
+// Returns none if the bank hasn't accepted this batch. It fails unless the bank says so either way.
+pub fn Bank.look_up(self, reference: Str, total: Money) -> Acceptance? {
+  claim (succeeds and result is not none) == bank_confirmed(reference, total)
+  claim (succeeds and result is none) == bank_denied()
+  claim if succeeds and result is some(word) { word.reference == reference and word.total == total }
+
   question = web.Request { headers: [("cache-control", "no-cache")] }
   response = response_to(@api.send("/batches/{reference}", question))
-  if says_unknown(response) { return false }
-  check_receipt(response, Receipt { reference, total })
-  true
+  if says_unknown(response) { return none }
+  acceptance_in(response, Receipt { reference, total })
 }
 
 // Sends the batch, once. If this fails, the bank may still have accepted it, or may yet.
-pub fn Bank.submit(self, reference: Str, contents: Contents) {
+pub fn Bank.submit(self, reference: Str, contents: Contents) -> Acceptance {
+  claim succeeds == bank_confirmed(reference, contents.total)
+  claim if succeeds {
+    result.reference == reference and result.total == contents.total
+  }
+
   order = Order { reference, total: contents.total, payments: contents.payments }
   request = web.Request {
     method: "POST",
@@ -51,7 +88,7 @@ pub fn Bank.submit(self, reference: Str, contents: Contents) {
 
   response = response_to(@api.send("/batches", request))
   if response.status is 400 | 413 | 422 { fail Problem.refused }
-  check_receipt(response, Receipt { reference, total: contents.total })
+  acceptance_in(response, Receipt { reference, total: contents.total })
 }
 
 fn response_to(take sent: web.SendResult) -> web.Response {
@@ -70,10 +107,11 @@ fn says_unknown(response: web.Response) -> Bool {
   response.status == 404 and body_as<Complaint>(response)?.error == "unknown_reference"
 }
 
-fn check_receipt(response: web.Response, expected: Receipt) {
+fn acceptance_in(response: web.Response, expected: Receipt) -> Acceptance {
   if response.status is 401 | 403 { fail Problem.not_authorized }
   if not response.ok() { fail Problem.unclear_answer }
   receipt = body_as<Receipt>(response) else fail Problem.unclear_answer
   if receipt.reference != expected.reference { fail Problem.unclear_answer }
   if receipt.total != expected.total { fail Problem.total_differs }
+  Acceptance { reference: receipt.reference, total: receipt.total }
 }

@@ -25,14 +25,14 @@ fn exchange(reply: Str, call: concurrent fn(Bank) -> Text fails Problem) -> (Tex
 }
 
 fn answer_to_question(reply: Str) -> Text {
-  exchange(reply, bank => "{bank.has_accepted("r1", 12.50)}").1
+  exchange(reply, bank => "{bank.look_up("r1", 12.50) is not none}").1
 }
 
 fn submission(reply: Str) -> (Text, Text) {
   payment = Payment { payee: "Acme", account: "GB1", amount: 12.50 }
   contents = Contents.of("March", [payment]) else panic("one payment can't overflow")
   exchange(reply, bank => {
-    bank.submit("r1", contents)
+    _ = bank.submit("r1", contents)
     "accepted"
   })
 }

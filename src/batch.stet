@@ -1,7 +1,7 @@
 // A batch of payments, and the steps of its life. Nothing here reads or saves anything.
 import json { Json }
 import server/store
-import ./bank { Problem }
+import ./bank { Acceptance, Problem }
 import ./contents { Contents, Money }
 
 pub table Status | step: Int {
@@ -30,6 +30,9 @@ pub type Batch {
   pub readonly approved: Signature? = none,
   pub readonly sealed: Signature? = none,
   pub readonly transmission: Transmission? = none,
+  // The bank's word that made it `transmitted`. It has none if an acknowledgment came first, or if
+  // it was transmitted before these were kept.
+  pub readonly acceptance: Acceptance? = none,
   pub readonly transmitted_at: Moment? = none,
   pub readonly acknowledged_at: Moment? = none,
 }
@@ -123,9 +126,20 @@ pub fn Batch.retry(edit self) {
 }
 
 // This does nothing if the batch is already known to be at the bank.
-pub fn Batch.mark_transmitted(edit self, now: Moment) {
+pub fn Batch.mark_transmitted(edit self, take acceptance: Acceptance, now: Moment) {
+  claim succeeds == (old @transmission is not none and acceptance.total == old @contents.total)
+  claim if succeeds { @status.step >= Status.transmitted.step }
+
   if @transmission is none { fail Refusal.not_sent }
+  if acceptance.total != @contents.total { fail Refusal.wrong_total }
   if @status is not :sealed { return }
+  @acceptance = acceptance
+  @end_transmission(now)
+}
+
+fn Batch.end_transmission(edit self, now: Moment) {
+  require @transmission is not none
+
   @set_problem(none)
   @transmitted_at = now
   @status = :transmitted
@@ -141,7 +155,7 @@ pub fn Batch.acknowledge(edit self, total: Money, now: Moment) {
   if @status.step <= Status.sealed.step and @sends() == 0 { fail Refusal.not_sent }
   if total != @contents.total { fail Refusal.wrong_total }
   if @status is :acknowledged { return }
-  @mark_transmitted(now)
+  if @status is :sealed { @end_transmission(now) }
   @acknowledged_at = now
   @status = :acknowledged
 }

@@ -23,8 +23,11 @@ import ./transmit
 
 // So the claims of `transmit.deliver` cover everything that the service says to the bank.
 claim never uses bank.Bank.submit except [transmit.deliver]
-claim never uses bank.Bank.has_accepted except [transmit.deliver]
-claim never uses web.Http except [bank.Bank.submit, bank.Bank.has_accepted]
+claim never uses bank.Bank.look_up except [transmit.deliver]
+claim never uses web.Http except [bank.Bank.submit, bank.Bank.look_up]
+
+// So every answer comes from the bank that the settings name.
+claim never uses bank.Bank.new except [bank.from_settings]
 
 // So an approval always names the revision that its approver read.
 claim never uses batch.Batch.approve except [batch_routes.approve]

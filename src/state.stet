@@ -116,6 +116,21 @@ pub State is saved_state.Stored {
     kept_seal = tx.keeps_rule("a clerk seals in person, and the seal never changes", truly_sealed)
     proved require kept_seal
 
+    on_banks_word = batches.all_changes(before.batches, (reference, was, now) => {
+      batch = now else return true
+      earlier = was else return batch.acceptance is none
+      if batch.status is not :transmitted or earlier.status is :transmitted {
+        return batch.acceptance == earlier.acceptance
+      }
+
+      batch.acceptance is some(word)
+        and word.reference == reference
+        and word.total == batch.contents.total
+    })
+
+    kept_word = tx.keeps_rule("a batch is transmitted only on the bank's word", on_banks_word)
+    proved require kept_word
+
     truly_timed = batches.all_changes(before.batches, (_, was, now) => {
       batch = now else return true
       earlier = was else return batch.transmitted_at is none and batch.acknowledged_at is none

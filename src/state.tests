@@ -2,6 +2,7 @@
 // notice if a rule were weakened or removed.
 import ./batch { Signature }
 import ./contents { Contents, Money, Payment }
+import ./test_bank
 
 // Every change here is made at the epoch, so this is the wrong time for it to save.
 const another_time = Moment.epoch() + 1h
@@ -152,9 +153,12 @@ test "only a batch that has been sent goes straight from sealed to acknowledged"
   expect broken_by("", early, sent(1)) == rule
 }
 
-fn transmitted(at: Moment = Moment.epoch()) -> Batch {
+fn transmitted(at: Moment = Moment.epoch(), reference: Str = "r") -> Batch {
   var batch = sent(1)
-  batch.mark_transmitted(at) catch _ { panic("a batch that was sent can be transmitted") }
+  batch.mark_transmitted(test_bank.acceptance(reference, 1.00), at) catch _ {
+    panic("a batch that was sent can be transmitted")
+  }
+
   batch
 }
 
@@ -174,4 +178,17 @@ test "a step's time is saved with it, and never changes" {
   expect broken_by("", late, acknowledged(transmitted())) == rule
   expect broken_by("", late, acknowledged(late, another_time)) == rule
   expect broken_by("", acknowledged(late, another_time), acknowledged(late)) == rule
+}
+
+test "a batch is transmitted only on the bank's word" {
+  rule = "a batch is transmitted only on the bank's word"
+  of_another = transmitted(reference: "another")
+  expect may_change("", sent(1), transmitted())
+  expect broken_by("", sent(1), of_another) == rule
+  expect broken_by("", transmitted(), of_another) == rule
+  expect broken_by("", transmitted(), acknowledged(sent(1))) == rule
+
+  var batch = sent(1)
+  for_more = test_bank.acceptance("r", 1.01)
+  expect batch.mark_transmitted(for_more, Moment.epoch()) fails :wrong_total
 }

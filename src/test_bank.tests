@@ -1,7 +1,8 @@
 // The bank as it behaves on a good day. It doesn't drop repeats, so the service has to avoid them.
 import json
+import web
 import server/scenarios { FakeResponse, PeerRequest, Peers }
-import ./bank { Order, Receipt }
+import ./bank { Acceptance, Bank, Order, Receipt }
 import ./contents { Money }
 
 // How it treats a batch that it's sent.
@@ -66,5 +67,14 @@ pub TestBank is Peers {
       ["GET", "batches", reference] => @look_up(reference)
       else => panic("the bank has no such route")
     }
+  }
+}
+
+// Even a test can only get an Acceptance by asking a bank.
+pub fn acceptance(reference: Str, total: Money) -> Acceptance {
+  bank = Bank.new(web.Client { site: web.site("https://bank.example") })
+  reply = web.reply(200, json.encode(Receipt { reference, total }))
+  with Http = web.FakeHttp { replies: [reply] } {
+    (bank.look_up(reference, total) catch _ { none }) else panic("the bank has the batch")
   }
 }

@@ -7,8 +7,8 @@ import tasks
 import server/jobs
 import server/rules
 import server/saved_state { Tx }
-import ./bank { Bank, Problem }
-import ./batch { Batch }
+import ./bank { Acceptance, Bank, Problem }
+import ./batch { Batch, Status }
 import ./state { database, State }
 
 // Each job's value, and its owner, is a batch's reference.
@@ -29,28 +29,44 @@ pub fn run(bank: Bank, settle_time: Duration) {
   Queue {}.run(database, :one_peer, job => try_once(bank, settle_time, job.value), finish, options)
 }
 
-// Returns none once the bank has the batch, or a problem that needs a person. It fails, and so is
-// tried again, at any other problem.
-fn try_once(bank: Bank, settle_time: Duration, reference: Str) -> Problem? {
+// How a batch's job ends. It's `overtaken` if an acknowledgment came before the try.
+type Outcome = accepted(Acceptance) | overtaken | stuck(Problem)
+
+// This fails, and so is tried again, at any problem that doesn't need a person.
+fn try_once(bank: Bank, settle_time: Duration, reference: Str) -> Outcome {
+  claim if succeeds {
+    (result is :stuck(problem) and problem.needs_a_person)
+      or any deliver(_, _, tried) returned outcome { tried == reference and outcome == result }
+  }
+
   deliver(bank, settle_time, reference) catch Problem(problem) {
-    if problem.needs_a_person { return problem }
+    if problem.needs_a_person { return :stuck(problem) }
     note_problem(reference, problem)
     fail error.other("batch {reference} wasn't transmitted: {problem}")
   }
-
-  none
 }
 
-fn deliver(bank: Bank, settle_time: Duration, reference: Str) {
+fn deliver(bank: Bank, settle_time: Duration, reference: Str) -> Outcome {
+  // It's done only once the bank has said that it has this batch, in this try or before it.
+  claim if succeeds {
+    match result {
+      :accepted(word) => word.reference == reference
+        and (last Bank.look_up(_, reference, _) returned some(_)
+          or Bank.submit(_, reference, _) returned _)
+      :overtaken => any begin(_) returned saved { saved.status.step > Status.sealed.step }
+      :stuck(_) => false
+    }
+  }
+
   // The bank hears nothing until the start has been saved, and no batch until that send has.
-  claim before Bank.has_accepted(_, asked, _) { begin(asked) returned _ }
+  claim before Bank.look_up(_, asked, _) { begin(asked) returned _ }
   claim before Bank.submit(_, sent, _) { count_send(sent, _) returned _ }
 
   // It's sent the saved contents, once, and only if its latest word is that it doesn't have them.
   claim Bank.submit.calls.size <= 1
   claim before Bank.submit(_, sent, contents) {
     sent == reference
-      and last Bank.has_accepted(_, reference, _) returned false
+      and last Bank.look_up(_, reference, _) returned none
       and any begin(_) returned saved { contents == saved.contents }
   }
 
@@ -62,26 +78,26 @@ fn deliver(bank: Bank, settle_time: Duration, reference: Str) {
   claim before count_send(_, earlier_sends) {
     if earlier_sends > 0 {
       wait_for(settle_time) returned _
-        and after wait_for(_) returned _ { Bank.has_accepted(_, reference, _) returned false }
+        and after wait_for(_) returned _ { Bank.look_up(_, reference, _) returned none }
     }
   }
 
   batch = begin(reference)
-  if batch.status is not :sealed { return }
+  if batch.status is not :sealed { return :overtaken }
 
   // This asks before the first send too, since a backup may have been restored from before it.
   total = batch.contents.total
-  if bank.has_accepted(reference, total) { return }
+  if bank.look_up(reference, total) is some(word) { return :accepted(word) }
 
   // An earlier send may still be on its way, or in a queue at the bank. The wait starts afresh at
   // each try, and isn't worked out from a saved time, because the date can jump.
   if batch.sends() > 0 {
     wait_for(settle_time)
-    if bank.has_accepted(reference, total) { return }
+    if bank.look_up(reference, total) is some(word) { return :accepted(word) }
   }
 
   count_send(reference, batch.sends())
-  bank.submit(reference, batch.contents)
+  :accepted(bank.submit(reference, batch.contents))
 }
 
 fn wait_for(time: Duration) {
@@ -108,12 +124,15 @@ fn note_problem(reference: Str, problem: Problem) {
 }
 
 // This runs in the change that removes the job.
-fn finish(edit state: State, edit tx: Tx, reference: Text, problem: Problem?) {
-  _ = state.step(reference, batch => {
-    if problem is none { batch.mark_transmitted(tx.now) } else { batch.set_problem(problem) }
-  })
-
-  if problem is some(found) {
-    tx.log_after_commit("batch {reference} needs an operator: {found}")
+fn finish(edit state: State, edit tx: Tx, reference: Text, outcome: Outcome) {
+  match outcome {
+    :accepted(word) => {
+      _ = state.step(word.reference, batch => batch.mark_transmitted(word, tx.now))
+    }
+    :overtaken => {}
+    :stuck(problem) => {
+      _ = state.step(reference, batch => batch.set_problem(problem))
+      tx.log_after_commit("batch {reference} needs an operator: {problem}")
+    }
   }
 }
