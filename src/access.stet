@@ -20,6 +20,14 @@ pub fn sign_as(state: State, tx: Tx, duty: Duty) -> Signature {
 // The team that the bank's keys belong to.
 pub const bank_team = "bank"
 
+// Whether a change is made with a team's key, whose id server/api_keys begins this way. main.stet
+// claims that the bank is the only team.
+pub fn is_by_bank(tx: Tx) -> Bool { tx.user_id.starts_with("key:") }
+
 pub fn require_bank(tx: Tx, caller: SignedIn<Text>) {
-  if api_keys.team_of(tx.members, caller) != bank_team { fail error.forbidden() }
+  claim succeeds == (is_by_bank(tx) and api_keys.team_of(tx.members, caller) == bank_team)
+
+  if not is_by_bank(tx) or api_keys.team_of(tx.members, caller) != bank_team {
+    fail error.forbidden()
+  }
 }

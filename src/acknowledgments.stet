@@ -4,8 +4,8 @@ import server/http { Request, Response, SignedIn }
 import server/verbs { Verbs }
 import ./access
 import ./bank { Receipt }
-import ./batch { Status }
-import ./state { database }
+import ./batch { Batch, Status }
+import ./state { State, database }
 
 pub fn add_routes(edit router: http.Router<Text>) {
   router.write("POST /acknowledgments", acknowledge)
@@ -14,9 +14,33 @@ pub fn add_routes(edit router: http.Router<Text>) {
 data Acknowledged is Json { reference: Text, status: Status }
 
 fn acknowledge(caller: SignedIn<Text>, request: Request, receipt: Receipt) -> Response {
+  claim before record(_, given, _) {
+    given == receipt and access.require_bank(_, caller) returned _
+  }
+
   database.write(request, caller, (state, tx) => {
     access.require_bank(tx, caller)
-    batch = state.step(receipt.reference, batch => batch.acknowledge(receipt.total, tx.now))
+    batch = record(edit state, receipt, tx.now)
     http.json_of(200, Acknowledged { reference: receipt.reference, status: batch.status })
   })
+}
+
+fn record(edit state: State, receipt: Receipt, now: Moment) -> Batch {
+  // It takes exactly the receipts that have the reference and the total of a batch that was sent.
+  claim succeeds
+    == ((old state).batches.row(receipt.reference) is some(named)
+      and named.contents.total == receipt.total
+      and (named.sends() > 0 or named.status.step > Status.sealed.step))
+  claim if succeeds {
+    state.batches.row(receipt.reference)?.status == Status.acknowledged
+  }
+
+  // It changes no other batch, and a refusal changes none.
+  claim every reference: Text {
+    if fails or reference != receipt.reference {
+      state.batches.row(reference) == (old state).batches.row(reference)
+    }
+  }
+
+  state.step(receipt.reference, batch => batch.acknowledge(receipt.total, now))
 }

@@ -42,6 +42,10 @@ pub type Batch {
   // The bank hears only of sealed batches, and none gets further without it.
   claim if @transmission is not none { @status.step >= Status.sealed.step }
   claim if @status.step > Status.sealed.step { @transmission is not none }
+  // No other step acknowledges a batch.
+  claim every method except [acknowledge] {
+    (@status is :acknowledged) == (old @status is :acknowledged)
+  }
 
 pub Batch is store.Row
 pub Batch is Equal
@@ -138,7 +142,7 @@ pub fn Batch.mark_transmitted(edit self, take acceptance: Acceptance, now: Momen
 }
 
 fn Batch.end_transmission(edit self, now: Moment) {
-  require @transmission is not none
+  require @status is :sealed and @transmission is not none
 
   @set_problem(none)
   @transmitted_at = now

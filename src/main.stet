@@ -5,11 +5,13 @@ import cores
 import settings
 import system
 import web
+import server/api_keys
 import server/auth
 import server/config
 import server/http
 import server/members
 import server/saved_state
+import ./access
 import ./accounts
 import ./acknowledgments
 import ./bank
@@ -31,6 +33,21 @@ claim never uses bank.Bank.new except [bank.from_settings]
 
 // So an approval always names the revision that its approver read.
 claim never uses batch.Batch.approve except [batch_routes.approve]
+
+// A batch is acknowledged only by the receipt that the request at hand was sent with.
+claim never uses batch.Batch.acknowledge except [acknowledgments.record]
+claim never uses acknowledgments.record except [acknowledgments.acknowledge]
+
+claim before acknowledgments.record(_, given, _) inside http.run_route {
+  any http.has_read<bank.Receipt>(_, _, sent) returned _ { sent == given }
+}
+
+// Every key is a person's or the bank's, which `access.is_by_bank` relies on.
+claim never uses api_keys.add except [api_keys.create]
+
+claim before api_keys.create(rights: rights) {
+  rights is :member or (rights is :team(team) and team == access.bank_team)
+}
 
 fn add_routes(edit router: http.Router<Text>, upstream: bank.Bank, settle_time: Duration) {
   accounts.add_routes(edit router)

@@ -2,6 +2,7 @@
 import error
 import server/saved_state { Tx }
 import server/store
+import ./access
 import ./batch { Batch, Refusal, Signature, Status }
 import ./duty { Duty }
 import ./replies
@@ -130,6 +131,14 @@ pub State is saved_state.Stored {
 
     kept_word = tx.keeps_rule("a batch is transmitted only on the bank's word", on_banks_word)
     proved require kept_word
+
+    by_bank = batches.all_changes(before.batches, (_, was, now) => {
+      (some(earlier), some(batch)) = (was, now) else return true
+      not reaches(:acknowledged, earlier, batch) or access.is_by_bank(tx)
+    })
+
+    kept_by_bank = tx.keeps_rule("only the bank acknowledges", by_bank)
+    proved require kept_by_bank
 
     truly_timed = batches.all_changes(before.batches, (_, was, now) => {
       batch = now else return true

@@ -7,6 +7,8 @@ import ./test_bank
 // Every change here is made at the epoch, so this is the wrong time for it to save.
 const another_time = Moment.epoch() + 1h
 
+const bank_key = "key:1"
+
 fn signed(by: Str) -> Signature { Signature { by, at: Moment.epoch() } }
 
 fn paying(cents: Int) -> Contents {
@@ -148,9 +150,9 @@ test "a transmission is never forgotten" {
 test "only a batch that has been sent goes straight from sealed to acknowledged" {
   rule = "a batch starts as a draft and only moves forward"
   early = acknowledged(sent(1))
-  expect may_change("", sent(1), early)
-  expect broken_by("", sent(0), early) == rule
-  expect broken_by("", early, sent(1)) == rule
+  expect may_change(bank_key, sent(1), early)
+  expect broken_by(bank_key, sent(0), early) == rule
+  expect broken_by(bank_key, early, sent(1)) == rule
 }
 
 fn transmitted(at: Moment = Moment.epoch(), reference: Str = "r") -> Batch {
@@ -174,10 +176,10 @@ test "a step's time is saved with it, and never changes" {
   expect broken_by("", transmitted(another_time), transmitted()) == rule
 
   late = transmitted(another_time)
-  expect may_change("", late, acknowledged(late))
-  expect broken_by("", late, acknowledged(transmitted())) == rule
-  expect broken_by("", late, acknowledged(late, another_time)) == rule
-  expect broken_by("", acknowledged(late, another_time), acknowledged(late)) == rule
+  expect may_change(bank_key, late, acknowledged(late))
+  expect broken_by(bank_key, late, acknowledged(transmitted())) == rule
+  expect broken_by(bank_key, late, acknowledged(late, another_time)) == rule
+  expect broken_by(bank_key, acknowledged(late, another_time), acknowledged(late)) == rule
 }
 
 test "a batch is transmitted only on the bank's word" {
@@ -186,9 +188,17 @@ test "a batch is transmitted only on the bank's word" {
   expect may_change("", sent(1), transmitted())
   expect broken_by("", sent(1), of_another) == rule
   expect broken_by("", transmitted(), of_another) == rule
-  expect broken_by("", transmitted(), acknowledged(sent(1))) == rule
+  expect broken_by(bank_key, transmitted(), acknowledged(sent(1))) == rule
 
   var batch = sent(1)
   for_more = test_bank.acceptance("r", 1.01)
   expect batch.mark_transmitted(for_more, Moment.epoch()) fails :wrong_total
+}
+
+test "only the bank acknowledges" {
+  earlier = each(sent(1), transmitted())
+  expect may_change(bank_key, earlier, acknowledged(earlier))
+  for user_id in ["", "ann", "di"] {
+    expect broken_by(user_id, earlier, acknowledged(earlier)) == "only the bank acknowledges"
+  }
 }
