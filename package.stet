@@ -7,6 +7,8 @@ limits src/main.stet
   may read $BACKUP_SENT
   // `including` lets an operator link a subfolder to another disk, which they name in MORE_DATA.
   may edit ($DATA or data) including $MORE_DATA
+  // Each of these could end a sealed batch's job, and tell nobody.
+  nobody may use jobs.Queue.run_calls, jobs.Queue.remove_for, jobs.Queue.cancel, jobs.give_up
 
 limits fake_bank/main.stet
   may listen on 127.0.0.1:($BANK_PORT or 8081)

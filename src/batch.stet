@@ -99,6 +99,11 @@ pub fn Batch.seal(edit self, signature: Signature) {
 
 pub fn Batch.sends(self) -> Int { @transmission?.sends else 0 }
 
+// Whether it's the service that has to act next, and not a person or the bank.
+pub fn Batch.needs_a_job(self) -> Bool {
+  @status is :sealed and not (@transmission?.problem is some(problem) and problem.needs_a_person)
+}
+
 // This does nothing if the transmission has already begun.
 pub fn Batch.begin_transmission(edit self, now: Moment) {
   claim if succeeds { @transmission is not none }

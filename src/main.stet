@@ -9,6 +9,7 @@ import server/api_keys
 import server/auth
 import server/config
 import server/http
+import server/jobs
 import server/members
 import server/saved_state
 import ./access
@@ -30,6 +31,10 @@ claim never uses web.Http except [bank.Bank.submit, bank.Bank.look_up]
 
 // So every answer comes from the bank that the settings name.
 claim never uses bank.Bank.new except [bank.from_settings]
+
+// Only `schedule` adds a job, and only `finish` ends one. package.stet rules out the other ways.
+claim never uses jobs.Queue.add except [transmit.schedule]
+claim never uses jobs.Queue.run except [transmit.run]
 
 // So an approval always names the revision that its approver read.
 claim never uses batch.Batch.approve except [batch_routes.approve]

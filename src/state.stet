@@ -6,6 +6,7 @@ import ./access
 import ./batch { Batch, Refusal, Signature, Status }
 import ./duty { Duty }
 import ./replies
+import ./transmit
 
 pub type State {
   // By reference, which is also what the bank knows a batch by.
@@ -171,5 +172,22 @@ pub State is saved_state.Stored {
 
     kept_sends = tx.keeps_rule("a transmission is never forgotten", sends_remembered)
     proved require kept_sends
+
+    // It then keeps that job, since `transmit.finish` claims not to end one that's still needed.
+    has_job = batches.all_changes(before.batches, (reference, was, now) => {
+      batch = now else return true
+      if was is some(earlier) and earlier.needs_a_job() { return true }
+      not batch.needs_a_job() or transmit.job_count(tx, reference) != 0
+    })
+
+    kept_job = tx.keeps_rule("a batch gets a job when it needs one", has_job)
+    proved require kept_job
+
+    // `schedule` claims that it adds no second job. If there were one, this would stop its send.
+    one_job = batches.all_changes(
+      before.batches,
+      (reference, _, _) => transmit.job_count(tx, reference) <= 1,
+    )
+    tx.guard_rule("a batch never has two jobs", one_job)
   }
 }

@@ -1,5 +1,7 @@
 // These break each rule in `State.rules` on purpose. The routes never do, so nothing else would
 // notice if a rule were weakened or removed.
+import server/jobs
+import ./bank { Problem }
 import ./batch { Signature }
 import ./contents { Contents, Money, Payment }
 import ./test_bank
@@ -47,20 +49,25 @@ fn staffed() -> State {
   state
 }
 
+// Adds to the service's queue without going through `transmit.schedule`.
+type SameQueue {}
+SameQueue is jobs.Queue { name = "transmissions" }
+
 // Returns the name of the first rule that a change breaks. Rules overlap, so a test that only saw a
 // refusal wouldn't notice that its own rule had gone.
-fn broken_rule(user_id: Str, before: State, after: State) -> Text? {
+fn broken_rule(user_id: Str, before: State, after: State, job_count: Int = 0) -> Text? {
   var tx = saved_state.fake_tx(user_id, Moment.epoch())
+  for _ in 0..job_count { SameQueue {}.add(edit tx, "r", "r") }
   saved_state.run_rules(before, after, edit tx)
   tx.broken_rule.map(broken => "{broken.text()}")
 }
 
-fn broken_by(user_id: Str, was: Batch?, now: Batch?) -> Text? {
+fn broken_by(user_id: Str, was: Batch?, now: Batch?, job_count: Int = 1) -> Text? {
   var before = staffed()
   if was is some(batch) { before.batches.put("r", batch) }
   var after = copy before
   if now is some(batch) { after.batches.put("r", batch) } else { after.batches.remove("r") }
-  broken_rule(user_id, before, after)
+  broken_rule(user_id, before, after, job_count)
 }
 
 fn may_change(user_id: Str, was: Batch?, now: Batch?) -> Bool {
@@ -201,4 +208,29 @@ test "only the bank acknowledges" {
   for user_id in ["", "ann", "di"] {
     expect broken_by(user_id, earlier, acknowledged(earlier)) == "only the bank acknowledges"
   }
+}
+
+fn failed_with(problem: Problem) -> Batch {
+  var batch = sent(1)
+  batch.set_problem(problem)
+  batch
+}
+
+test "a batch gets a job when it needs one" {
+  rule = "a batch gets a job when it needs one"
+  expect broken_by("ann", approved(), sealed(), job_count: 0) == rule
+  for problem in [Problem.refused, :total_differs] {
+    stuck = failed_with(problem)
+    expect broken_by("", sent(1), stuck, job_count: 0) is none
+    expect may_change("cy", stuck, sent(1))
+    expect broken_by("cy", stuck, sent(1), job_count: 0) == rule
+    for passing in [Problem.no_answer, :unclear_answer, :not_authorized] {
+      expect broken_by("", stuck, failed_with(passing), job_count: 0) == rule
+    }
+  }
+}
+
+test "a batch never has two jobs" {
+  expect may_change("", sent(0), sent(1))
+  expect broken_by("", sent(0), sent(1), job_count: 2) == "a batch never has two jobs"
 }

@@ -15,22 +15,35 @@ import ./state { database, State }
 type Queue {}
 Queue is jobs.Queue { name = "transmissions" }
 
+pub fn job_count(tx: Tx, reference: Str) -> Int { Queue {}.count_for(tx, reference) }
+
 // Has a sealed batch tried as soon as this change is saved. It never gets a second job, so a try
 // starts only after the one before has ended, which the wait in `deliver` relies on.
 pub inline fn schedule(edit tx: Tx, reference: Str) {
+  claim job_count(tx, reference) != 0
+  claim before jobs.Queue.add(_, pending, owner, _) {
+    owner == reference and job_count(pending, reference) == 0
+  }
+
   Queue {}.retry_now_for(edit tx, reference)
-  if Queue {}.count_for(tx, reference) == 0 { Queue {}.add(edit tx, reference, reference) }
+  if job_count(tx, reference) == 0 { Queue {}.add(edit tx, reference, reference) }
+
+  // A proof can't see that `add` raises the count, so this is checked.
+  if job_count(tx, reference) == 0 { panic("a job that was added is in the queue") }
 }
 
 // Transmits batches until the server stops. `settle_time` is the longest that the bank may take to
 // act on a request, once the service has stopped sending it.
 pub fn run(bank: Bank, settle_time: Duration) {
+  claim before jobs.Queue.run(options: options) { options.give_up is :not_ever }
+
   options = jobs.Options { give_up: :not_ever, try_timeout: settle_time + 5m }
   Queue {}.run(database, :one_peer, job => try_once(bank, settle_time, job.value), finish, options)
 }
 
 // How a batch's job ends. It's `overtaken` if an acknowledgment came before the try.
-type Outcome = accepted(Acceptance) | overtaken | stuck(Problem)
+type Outcome = accepted(Acceptance) | overtaken | stuck(LastingProblem)
+type LastingProblem = Problem where it.needs_a_person
 
 // This fails, and so is tried again, at any problem that doesn't need a person.
 fn try_once(bank: Bank, settle_time: Duration, reference: Str) -> Outcome {
@@ -119,12 +132,16 @@ fn count_send(reference: Str, earlier_sends: Int) {
 
 fn note_problem(reference: Str, problem: Problem) {
   database.change(rules.no_caller(), (state, _) => {
-    _ = state.step(reference, batch => batch.set_problem(problem))
+    _ = state.step(reference, batch => if batch.needs_a_job() { batch.set_problem(problem) })
   })
 }
 
 // This runs in the change that removes the job.
 fn finish(edit state: State, edit tx: Tx, reference: Text, outcome: Outcome) {
+  claim if succeeds {
+    state.batches.row(reference) is some(batch) and not batch.needs_a_job()
+  }
+
   match outcome {
     :accepted(word) => {
       _ = state.step(word.reference, batch => batch.mark_transmitted(word, tx.now))
@@ -134,5 +151,10 @@ fn finish(edit state: State, edit tx: Tx, reference: Text, outcome: Outcome) {
       _ = state.step(reference, batch => batch.set_problem(problem))
       tx.log_after_commit("batch {reference} needs an operator: {problem}")
     }
+  }
+
+  // Failing keeps the job, so no slip in a try can leave a batch unsent and unnoticed.
+  if error.found(state.batches.get(reference)).needs_a_job() {
+    fail error.other("batch {reference} still needs its job")
   }
 }

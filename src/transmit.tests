@@ -1,3 +1,4 @@
+import server/saved_state
 import server/scenarios {
   Peers, TestClient, becomes_true, checkpoint, consistently, day, kill, move_clock, power_loss,
   send_sigterm, set_disk_fault, set_peer, start, stored_rows, wait,
@@ -247,4 +248,11 @@ test "a bank that gets half of its calls wrong still accepts each batch exactly 
     for reference in references { expect is_transmitted_within(15m, team, reference) }
     expect Peers.accepted.size == 3
   })
+}
+
+test "a batch has one job, however often it's scheduled" {
+  var tx = saved_state.fake_tx("", Moment.epoch())
+  for reference in ["r", "r1", "r", "r"] { schedule(edit tx, reference) }
+  expect ["r", "r1", "r2"].map(reference => job_count(tx, reference)) == [1, 1, 0]
+  expect Queue {}.first_for(tx, "r")?.value == "r"
 }
