@@ -9,6 +9,8 @@ limits src/main.stet
   may edit ($DATA or data) including $MORE_DATA
   // Each of these could end a sealed batch's job, and tell nobody.
   nobody may use jobs.Queue.run_calls, jobs.Queue.remove_for, jobs.Queue.cancel, jobs.give_up
+  // So a change that succeeds has been saved, and every change is covered by the rules' proofs.
+  nobody may use saved_state.Tx.rollback, saved_state.Tx.dry_run, saved_state.Tx.skip_proof
 
 limits fake_bank/main.stet
   may listen on 127.0.0.1:($BANK_PORT or 8081)

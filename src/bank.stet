@@ -63,6 +63,7 @@ pub fn Bank.look_up(self, reference: Str, total: Money) -> Acceptance? {
   claim (succeeds and result is not none) == bank_confirmed(reference, total)
   claim (succeeds and result is none) == bank_denied()
   claim if succeeds and result is some(word) { word.reference == reference and word.total == total }
+  claim before web.Client.send(_, _, request) { request.method == "GET" }
 
   question = web.Request { headers: [("cache-control", "no-cache")] }
   response = response_to(@api.send("/batches/{reference}", question))
@@ -75,6 +76,17 @@ pub fn Bank.submit(self, reference: Str, contents: Contents) -> Acceptance {
   claim succeeds == bank_confirmed(reference, contents.total)
   claim if succeeds {
     result.reference == reference and result.total == contents.total
+  }
+
+  // It makes one request, which the client neither repeats nor follows to another address.
+  claim web.Client.send.calls.size <= 1
+  claim before web.Client.send(_, _, sent) { sent.effect is :once and sent.max_redirects == 0 }
+
+  // The request has this batch's reference, total and payments.
+  claim before web.Client.send(_, _, sent) {
+    sent.body is :json(body)
+      and body
+        == json.encode(Order { reference, total: contents.total, payments: contents.payments })
   }
 
   order = Order { reference, total: contents.total, payments: contents.payments }

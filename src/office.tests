@@ -3,15 +3,17 @@ import json
 import server/scenarios { Reply, TestClient, anonymous, as_user, peer_address }
 import ./main
 
-pub fn with_server(scene: fn()) {
-  settings: [Str] = [
+pub fn with_server(scene: fn()) { with_settings([], scene) }
+
+pub fn with_settings(more: [Str], scene: fn()) {
+  usual: [Str] = [
     "ADMIN_NAME=boss",
     "ADMIN_PASSWORD=boss password",
     "BANK_URL={peer_address("bank")}",
     "BANK_TOKEN=token-for-the-bank",
   ]
 
-  scenarios.run(main.main, settings: settings, scene)
+  scenarios.run(main.main, settings: usual + more, scene)
 }
 
 pub fn log_in(name: Str) -> TestClient {

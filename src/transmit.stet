@@ -36,6 +36,7 @@ pub inline fn schedule(edit tx: Tx, reference: Str) {
 // act on a request, once the service has stopped sending it.
 pub fn run(bank: Bank, settle_time: Duration) {
   claim before jobs.Queue.run(options: options) { options.give_up is :not_ever }
+  claim before deliver(_, time, _) { time == settle_time }
 
   options = jobs.Options { give_up: :not_ever, try_timeout: settle_time + 5m }
   Queue {}.run(database, :one_peer, job => try_once(bank, settle_time, job.value), finish, options)
@@ -47,6 +48,7 @@ type LastingProblem = Problem where it.needs_a_person
 
 // This fails, and so is tried again, at any problem that doesn't need a person.
 fn try_once(bank: Bank, settle_time: Duration, reference: Str) -> Outcome {
+  claim deliver.calls.size <= 1
   claim if succeeds {
     (result is :stuck(problem) and problem.needs_a_person)
       or any deliver(_, _, tried) returned outcome { tried == reference and outcome == result }
@@ -119,13 +121,32 @@ fn wait_for(time: Duration) {
 
 // Saves that the batch's transmission has begun, and returns the batch.
 fn begin(reference: Str) -> Batch {
+  claim if succeeds {
+    any saved_state.Database<State>.change<Batch>(_, _) returned saved { saved == result }
+  }
+
   database.change(rules.no_caller(), (state, tx) => {
+    claim if succeeds {
+      state.batches.row(reference) == result and result.transmission is not none
+    }
+
     state.step(reference, batch => batch.begin_transmission(tx.now))
   })
 }
 
 fn count_send(reference: Str, earlier_sends: Int) {
+  claim if succeeds { saved_state.Database.change returned _ }
+
   database.change(rules.no_caller(), (state, _) => {
+    // So two tries can't both send on the strength of the same count.
+    claim if succeeds {
+      (old state).batches.row(reference) is some(earlier)
+        and earlier.status is :sealed
+        and earlier.sends() == earlier_sends
+        and state.batches.row(reference) is some(batch)
+        and batch.sends() == earlier_sends + 1
+    }
+
     _ = state.step(reference, batch => batch.count_send(earlier_sends))
   })
 }

@@ -106,6 +106,18 @@ test "a stop cuts short the wait for the bank, but doesn't skip it" {
   })
 }
 
+test "a batch isn't sent again until all of BANK_SETTLE_TIME has passed" {
+  office.with_settings(["BANK_SETTLE_TIME=20m"], () => {
+    team = hire_team()
+    reference = send_to_bank_that(:loses, team)
+    wait(10m)
+    expect retry(team.cy, reference) == 202
+    wait(10m - 2s)
+    expect Peers.received == 1
+    expect is_transmitted_within(10s, team, reference) and Peers.received == 2
+  })
+}
+
 // Counts the writes of the batch's row that a finished sync has put on the disk.
 fn synced_saves() -> Int {
   Disk.write_at.calls.count(write => {
