@@ -101,6 +101,9 @@ pub fn Batch.sends(self) -> Int { @transmission?.sends else 0 }
 
 // Whether it's the service that has to act next, and not a person or the bank.
 pub fn Batch.needs_a_job(self) -> Bool {
+  claim result
+    == (@status is :sealed and @transmission?.problem is not some(:refused | :total_differs))
+
   @status is :sealed and not (@transmission?.problem is some(problem) and problem.needs_a_person)
 }
 

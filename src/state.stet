@@ -183,6 +183,15 @@ pub State is saved_state.Stored {
     kept_job = tx.keeps_rule("a batch gets a job when it needs one", has_job)
     proved require kept_job
 
+    by_operator = batches.all_changes(before.batches, (_, was, now) => {
+      (some(earlier), some(batch)) = (was, now) else return true
+      is_resumed = earlier.status is :sealed and not earlier.needs_a_job() and batch.needs_a_job()
+      not is_resumed or before.has_duty(tx.user_id, :operator)
+    })
+
+    kept_by_operator = tx.keeps_rule("only an operator resumes a stuck batch", by_operator)
+    proved require kept_by_operator
+
     // `schedule` claims that it adds no second job. If there were one, this would stop its send.
     one_job = batches.all_changes(
       before.batches,

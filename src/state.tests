@@ -40,11 +40,12 @@ fn sealed(signature: Signature = signed("ann"), cents: Int = 100) -> Batch {
   batch
 }
 
-// Ann is a clerk, Bo an approver, and Di both.
+// Ann is a clerk, Bo an approver, Di both, and Cy an operator.
 fn staffed() -> State {
   var state = State {}
   state.duties.put("ann", [:clerk])
   state.duties.put("bo", [:approver])
+  state.duties.put("cy", [:operator])
   state.duties.put("di", [:clerk, :approver])
   state
 }
@@ -228,6 +229,14 @@ test "a batch gets a job when it needs one" {
       expect broken_by("", stuck, failed_with(passing), job_count: 0) == rule
     }
   }
+}
+
+test "only an operator resumes a stuck batch" {
+  rule = "only an operator resumes a stuck batch"
+  stuck = failed_with(each(Problem.refused, Problem.total_differs))
+  for user_id in ["", "di", bank_key] { expect broken_by(user_id, stuck, sent(1)) == rule }
+  expect may_change("cy", stuck, sent(1))
+  expect may_change(bank_key, stuck, acknowledged(stuck))
 }
 
 test "a batch never has two jobs" {
