@@ -1,6 +1,8 @@
 // What the scenes share: a running server, its people, and a batch for them to work on.
 import json
-import server/scenarios { Reply, TestClient, anonymous, as_user, peer_address }
+import server/scenarios {
+  Reply, TestClient, anonymous, as_user, kill, peer_address, power_loss, send_sigterm, start,
+}
 import ./main
 
 pub fn with_server(scene: fn()) { with_settings([], scene) }
@@ -14,6 +16,18 @@ pub fn with_settings(more: [Str], scene: fn()) {
   ]
 
   scenarios.run(main.main, settings: usual + more, scene)
+}
+
+pub type Stop = sigterm | kill | power_loss
+
+pub fn restart_after(stop: Stop) {
+  match stop {
+    :sigterm => send_sigterm()
+    :kill => kill()
+    :power_loss => power_loss()
+  }
+
+  start([])
 }
 
 pub fn log_in(name: Str) -> TestClient {

@@ -3,7 +3,7 @@ import server/scenarios {
   Peers, TestClient, becomes_true, checkpoint, consistently, day, kill, move_clock, power_loss,
   send_sigterm, set_disk_fault, set_peer, start, stored_rows, wait,
 }
-import ./office { Team, hire_team, send_seal, with_server }
+import ./office { Stop, Team, hire_team, restart_after, send_seal, with_server }
 import ./test_bank { Habit, TestBank }
 
 with scenarios, Peers = TestBank {}
@@ -49,18 +49,6 @@ fn send_to_bank_that(habit: Habit, team: Team) -> Text {
   expect becomes_true(1s, () => Peers.received == 1)
   Peers.set_habit(:prompt)
   reference
-}
-
-type Stop = sigterm | kill | power_loss
-
-fn restart_after(stop: Stop) {
-  match stop {
-    :sigterm => send_sigterm()
-    :kill => kill()
-    :power_loss => power_loss()
-  }
-
-  start([])
 }
 
 test "a batch that the bank took as the service stopped isn't sent again" {
