@@ -1,0 +1,108 @@
+// The rules about how a saved batch may change. `State.rules` proves them of every route and job.
+import server/saved_state { Tx }
+import ./access
+import ./batch { Batch, Signature, Status }
+import ./duty { Duty }
+import ./state { State }
+import ./transmit
+
+pub table Rule         | title: Literal {
+  never_removed        | "a batch is never removed"
+  moves_forward        | "a batch starts as a draft and only moves forward"
+  contents_fixed       | "only a draft changes, and only by its drafter"
+  numbered             | "each change to a draft raises its revision"
+  truly_signed         | "a clerk drafts and an approver approves, in person"
+  truly_sealed         | "a clerk seals in person, and the seal never changes"
+  on_banks_word        | "a batch is transmitted only on the bank's word"
+  acknowledged_by_bank | "only the bank acknowledges"
+  truly_timed          | "a step's time is saved with it, and never changes"
+  sends_remembered     | "a transmission is never forgotten"
+  gets_a_job           | "a batch gets a job when it needs one"
+  resumed_by_operator  | "only an operator resumes a stuck batch"
+}
+
+// What one change does to one batch. `was` is none if it adds it, and `now` if it removes it.
+pub data Change {
+  before: read State,
+  tx: read Tx,
+  reference: Str,
+  was: read Batch?,
+  now: read Batch?,
+}
+
+pub fn Change.keeps(self, rule: Rule) -> Bool {
+  batch = @now else return rule is not :never_removed
+  earlier = @was else return @may_add(rule, batch)
+  match rule {
+    :never_removed => true
+    :moves_forward => {
+      // An early acknowledgment takes two steps in one change.
+      is_early = earlier.status is :sealed and earlier.sends() > 0 and batch.status is :acknowledged
+      is_early or 0 <= batch.status.step - earlier.status.step <= 1
+    }
+    :contents_fixed => {
+      is_revision = batch.status is :draft and @tx.user_id == earlier.drafted.by
+      batch.drafted == earlier.drafted and (is_revision or batch.contents == earlier.contents)
+    }
+    // An approver names the revision that they read, so no two contents may share a number.
+    :numbered => (batch.status is :draft and batch.revision > earlier.revision)
+      or (batch.revision == earlier.revision and batch.contents == earlier.contents)
+    // A Batch's own claims say that these are two people, and this that they're the real ones.
+    :truly_signed => {
+      if earlier.approved is not none { return batch.approved == earlier.approved }
+      approval = batch.approved else return true
+      approval.by == @tx.user_id and @is_by(:approver)
+    }
+    :truly_sealed => {
+      if not reaches(:sealed, earlier, batch) { return batch.sealed == earlier.sealed }
+      batch.sealed == Signature { by: @tx.user_id, at: @tx.now } and @is_by(:clerk)
+    }
+    :on_banks_word => {
+      if batch.status is not :transmitted or earlier.status is :transmitted {
+        return batch.acceptance == earlier.acceptance
+      }
+
+      word = batch.acceptance else return false
+      word.reference == @reference and word.total == batch.contents.total
+    }
+    :acknowledged_by_bank => not reaches(:acknowledged, earlier, batch) or access.is_by_bank(@tx)
+    :truly_timed => {
+      now: Moment? = @tx.now
+      (is_transmitted, is_acknowledged) =
+        (reaches(:transmitted, earlier, batch), reaches(:acknowledged, earlier, batch))
+      batch.transmitted_at == (if is_transmitted { now } else { earlier.transmitted_at })
+        and batch.acknowledged_at == (if is_acknowledged { now } else { earlier.acknowledged_at })
+    }
+    :sends_remembered => {
+      begun = earlier.transmission else return true
+      still = batch.transmission else return false
+      still.began_at == begun.began_at and still.sends >= begun.sends
+    }
+    // It then keeps that job, since `transmit.finish` claims not to end one that's still needed.
+    :gets_a_job =>
+      earlier.needs_a_job() or not batch.needs_a_job() or transmit.job_count(@tx, @reference) != 0
+    :resumed_by_operator => {
+      is_resumed = earlier.status is :sealed and not earlier.needs_a_job() and batch.needs_a_job()
+      not is_resumed or @is_by(:operator)
+    }
+  }
+}
+
+// What each rule asks of a new batch. A draft meets the others.
+fn Change.may_add(self, rule: Rule, batch: Batch) -> Bool {
+  match rule {
+    :moves_forward => batch.status is :draft
+    :truly_signed => batch.drafted.by == @tx.user_id and @is_by(:clerk)
+    :truly_sealed => batch.sealed is none
+    :on_banks_word => batch.acceptance is none
+    :truly_timed => batch.transmitted_at is none and batch.acknowledged_at is none
+    else => true
+  }
+}
+
+fn Change.is_by(self, duty: Duty) -> Bool { @before.has_duty(@tx.user_id, duty) }
+
+// Whether a change took a batch to this status, or past it.
+fn reaches(status: Status, earlier: Batch, batch: Batch) -> Bool {
+  earlier.status.step < status.step <= batch.status.step
+}
