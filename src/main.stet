@@ -36,6 +36,9 @@ claim never uses bank.Bank.new except [bank.from_settings]
 claim never uses jobs.Queue.add except [transmit.schedule]
 claim never uses jobs.Queue.run except [transmit.run]
 
+// Only a batch's job tries to send it, so no route can do so while a try is under way.
+claim never uses transmit.deliver except [transmit.run]
+
 // So an approval always names the revision that its approver read.
 claim never uses batch.Batch.approve except [batch_routes.approve]
 
