@@ -10,6 +10,8 @@
   the edit would be paid without approval.
 - **Can a batch be canceled?** SPEC.md has no such state, so there's none. Leave an unwanted batch
   unsealed. A sealed one is sent however long the bank is down.
+- **May the bank acknowledge a batch that it refused?** We say yes, if the total is right. It has been
+  sent, and the bank's later word wins. It's then never sent again.
 - **Is the admin trusted?** We say yes. They choose each person's first password, and could make two
   accounts for one person, who could then approve their own batch.
 
@@ -18,9 +20,13 @@
 2. No byte about a batch reaches the bank until the start of its transmission is on disk.
 3. A batch only moves forward: draft, approved, sealed, transmitted, acknowledged.
 4. Nobody approves a batch that they drafted.
-5. What is paid is what was approved: a batch's contents never change once it has left draft.
+5. What is paid is what was approved: an approval is of the revision that the approver read, and a
+   batch's contents never change once it has left draft.
 6. A batch's total is exactly the sum of its payments.
 7. An acknowledgment with an unknown reference or the wrong total is refused, and changes nothing.
+8. A batch is `transmitted` only on the bank's word, and `acknowledged` only by the bank's call.
+9. A sealed batch has exactly one job, or else a problem that needs an operator.
+10. Who took each step, and when, never changes.
 
 ## Other rules
 - Amounts are in one currency, are over zero, and have at most two places. A draft whose total would

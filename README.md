@@ -49,6 +49,9 @@ in the middle of a send. It doesn't acknowledge by itself, so the last call here
     get /batches/$ref/payments.csv $bo
     post /acknowledgments '{"reference": "'$ref'", "total": 1200.50}' $bank
 
+A release from before acceptances were saved won't open data that has one, so keep a backup if you
+may go back to it.
+
 ## Routes
 
 Send a login's token or an API key as a bearer token. A person's key works on the routes under
@@ -89,29 +92,59 @@ as an `idempotency-key` too, but the bank needn't drop repeats.
 
 ## What's proved, and what's tested
 
-Proved, for every change that any route or job can make:
+Proved, for every change that any route or job can make (src/batch_rules.stet, and the claims of
+`Batch` and `Contents`):
 - A batch starts as a draft, never moves back, and is never removed. It skips no step, except that
   an early acknowledgment takes a sealed batch that has been sent through transmitted at once.
-- It's drafted by a clerk's account, and approved by a different account that is an approver's.
-- Its title, payments and total never change once it has left draft.
+- It's drafted by a clerk's account, approved by a different account that is an approver's, and
+  sealed by a clerk's account. None of those signatures ever changes.
+- The times at which it's sealed, transmitted and acknowledged are those of the changes that did so,
+  and never change.
+- Each change to its title or payments raises its revision. They and its total never change once it
+  has left draft.
 - Its total is the exact sum of its payments. Payments are refused as too large exactly when their
   sum wouldn't fit.
 - The record of a transmission is never erased, and its count of sends never goes down.
+- It becomes `transmitted` only with an acceptance of its own reference and total, which is saved
+  with it. Only src/bank.stet can make an acceptance.
+- It becomes `acknowledged` only in a change that's made with a team's API key, and the bank is the
+  only team that's given one.
+- Once it's stuck at `refused` or `total_differs`, only an operator sets it going again.
+- The change that seals it, or sets it going again, leaves it with a job. This rests on a check at
+  run time, that a job which was just added is in the queue.
 
 Proved of single steps:
-- A batch takes an acknowledgment exactly when the total is its own and it has been sent or is known
-  to be at the bank. Otherwise it stays as it was.
-- Only one function calls the bank. It does so only after the step that saves the start of the
-  transmission has succeeded. It sends the saved contents, at most once in each try, after the step
-  that counts the send, and only if the bank's latest answer was that it doesn't have the batch. If
-  there was an earlier send, that answer came after the wait.
+- The route that approves does so only for the batch and the revision that the approver named.
+- The bank's two calls give an acceptance exactly when the response is a 2xx with that reference and
+  total. The question gives "it doesn't have it" exactly at a 404 with `unknown_reference`.
+- Only a batch's job calls the bank, from one function. It does so only after the change that saves
+  the start of the transmission has succeeded. It sends the saved reference, total and payments, at
+  most once in each try, after the change that counts the send, and only if the bank's latest answer
+  was that it doesn't have the batch. If there was an earlier send, that answer came after the wait.
+  The HTTP client is told not to repeat or redirect a send.
+- A try ends the job only if the bank said that it has the batch, the batch was already past
+  `sealed`, or there's a problem that needs an operator. Nothing else removes a job, and the queue
+  is told never to give one up. A job is added only for a batch that has none.
+- Only one step acknowledges a batch, and only the bank's route takes it, with the reference and the
+  total that it read from the request. It succeeds exactly when a batch has both, and has been sent
+  or is known to be at the bank. It changes no other batch, and a refusal changes none.
+
+These proofs take the libraries' word for the store, the queue, sign-in, HTTP and JSON. They don't
+show that a batch saved by an earlier release has its job.
+
+Checked at run time, where a change that fails the check saves nothing:
+- Only an admin changes a duty.
+- A batch that changes has at most one job, so a second job could never count a send.
+- A job doesn't end while its batch is `sealed`, unless that needs an operator.
 
 Only tested:
 - That the bank never accepts a batch twice, and gets each sealed batch in the end. This is tried
   with SIGTERM, kills, power cuts, disk faults, lost replies and a late bank. It holds only if the
-  bank answers truthfully and keeps within `BANK_SETTLE_TIME`.
+  bank answers truthfully and keeps within `BANK_SETTLE_TIME`, and the queue runs each job, one try
+  at a time.
 - That the saves are on disk before the bank is called, and that the wait lasts its full time.
-- Reading the bank's answers, writing its requests, and refusing an unknown reference.
-- Signing in, keys, who may seal, retry and acknowledge, the lists and the sheet.
-
-That only an admin changes a duty is checked at run time, on every change.
+- That a job holds its own batch's reference, the addresses of the bank's calls, and which problem a
+  failed call counts as.
+- That the routes save the payments that they're sent, accept what they should, and give the right
+  refusals. src/lifecycle.tests compares them with a plain model, over generated steps and stops.
+- Signing in, keys, who may retry a batch that isn't stuck, the lists and the sheet.
