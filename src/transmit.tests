@@ -1,3 +1,4 @@
+import net
 import server/saved_state
 import server/scenarios {
   Peers, TestClient, becomes_true, checkpoint, consistently, day, kill, move_clock, power_loss,
@@ -106,6 +107,9 @@ test "a batch isn't sent again until all of BANK_SETTLE_TIME has passed" {
   })
 }
 
+// The bank is a scene's second peer, after the one that is always there.
+fn bank_port() -> net.Port { scenarios.peer_port(1) }
+
 // Counts the writes of the batch's row that a finished sync has put on the disk.
 fn synced_saves() -> Int {
   Disk.write_at.calls.count(write => {
@@ -125,8 +129,9 @@ test "the bank hears nothing until the transmission is on disk" {
 
     // Drafting, approving and sealing are three saves. The fourth is the start of the transmission,
     // and the fifth counts the send.
+    expect Net.connect(port: bank_port()) called
     expect before Net.connect(_, port) {
-      if port == scenarios.peer_port(0) { synced_saves() >= 4 }
+      if port == bank_port() { synced_saves() >= 4 }
     }
 
     expect before Peers.respond(request) {
