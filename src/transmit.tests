@@ -140,6 +140,23 @@ test "the bank hears nothing until the transmission is on disk" {
   })
 }
 
+// A connection that isn't set to reset goes on delivering after the service has been killed.
+test "no connection to the bank can outlive the service" {
+  with_server(() => {
+    team = hire_team()
+    reference = send_to_bank_that(each(Habit.prompt, Habit.slow_to_reply, Habit.loses), team)
+    if each(false, true) { restart_after(:kill) }
+    expect is_transmitted_within(70s, team, reference)
+
+    // Setting that is the very next thing that happens to each one.
+    connects = Net.connect.calls.filter(call => call.args.port == bank_port())
+    expect not connects.is_empty()
+    for connect in connects {
+      expect Net.reset_on_close.calls.any(reset => connect.end_index == reset.start_index - 1)
+    }
+  })
+}
+
 test "whatever fails, the bank accepts each sealed batch exactly once" {
   set_time_limit(5m)
   with_server(() => {
