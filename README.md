@@ -18,7 +18,7 @@ This builds the service and a fake bank, and starts both:
 | Setting | Meaning |
 |-|-|
 | `BANK_URL`, `BANK_TOKEN` | The bank's address, and the bearer token for it. Both are required |
-| `BANK_SETTLE_TIME` | The longest that the bank may take to act on a request. `1m` by default |
+| `BANK_SETTLE_TIME` | The longest that the bank, with any proxy on the way, may take to act on a request. `1m` by default |
 | `ADMIN_NAME`, `ADMIN_PASSWORD` | An admin to add at the start |
 | `HOST`, `PORT`, `HOSTS` | Where to listen (127.0.0.1:8080), and the host names to answer to |
 | `DATA` | The folder for its data. `data` by default |
@@ -88,7 +88,8 @@ and writes get 507 once three quarters of the memory is in use.
 
 The service asks before every send. If it has sent the batch before, it also waits
 `BANK_SETTLE_TIME` and asks again, in case the bank was still at work on it. The reference is sent
-as an `idempotency-key` too, but the bank needn't drop repeats.
+as an `idempotency-key` too, but the bank needn't drop repeats. Whatever hasn't left this machine
+when a send is cut off is dropped, even if the service is killed.
 
 ## What's proved, and what's tested
 
@@ -139,9 +140,9 @@ Checked at run time, where a change that fails the check saves nothing:
 
 Only tested:
 - That the bank never accepts a batch twice, and gets each sealed batch in the end. This is tried
-  with SIGTERM, kills, power cuts, disk faults, lost replies and a late bank. It holds only if the
-  bank answers truthfully and keeps within `BANK_SETTLE_TIME`, and the queue runs each job, one try
-  at a time.
+  with SIGTERM, kills, power cuts, disk faults, lost replies, a stalled network and a late bank. It
+  holds only if the bank answers truthfully and keeps within `BANK_SETTLE_TIME`, and the queue runs
+  each job, one try at a time.
 - That the saves are on disk before the bank is called, and that the wait lasts its full time.
 - That a job holds its own batch's reference, the addresses of the bank's calls, and which problem a
   failed call counts as.

@@ -16,6 +16,7 @@ import ./access
 import ./accounts
 import ./acknowledgments
 import ./bank
+import ./bank_line { BankLine }
 import ./batch
 import ./batch_routes
 import ./keys
@@ -71,7 +72,10 @@ fn add_routes(edit router: http.Router<Text>, upstream: bank.Bank, settle_time: 
     })
   })
 
-  router.background(() => transmit.run(upstream, settle_time))
+  router.background(() => {
+    with Net = BankLine {}, Http = client.new_pool() { transmit.run(upstream, settle_time) }
+  })
+
   router.health("/healthz", () => true)
 }
 
@@ -105,17 +109,15 @@ pub fn main() {
   with saved_state.Store = database.open() {
     members.add_admin_from_env("ADMIN_NAME", "ADMIN_PASSWORD", database, admin_role)
     cores.each(config.core_count(port), _ => {
-      with Http = client.new_pool() {
-        http.serve(
-          host,
-          port,
-          http_config,
-          sign_in,
-          http.coded_errors,
-          router => add_routes(edit router, upstream, settle_time),
-          store: database.upkeep(),
-        )
-      }
+      http.serve(
+        host,
+        port,
+        http_config,
+        sign_in,
+        http.coded_errors,
+        router => add_routes(edit router, upstream, settle_time),
+        store: database.upkeep(),
+      )
     })
   }
 }
