@@ -212,6 +212,28 @@ test "after a long outage, a retry sends the batch at once" {
   })
 }
 
+// Seals a batch while the bank doesn't answer, and returns its reference as a try begins, by when
+// tries are ten minutes apart.
+fn hang_in_late_try(team: Team) -> Text {
+  set_peer("bank", :down)
+  reference = team.sealed()
+  wait(1h)
+  set_peer("bank", :stall)
+  since = checkpoint()
+  expect becomes_true(20m, () => not since.outgoing_calls("GET").is_empty())
+  reference
+}
+
+test "a retry isn't lost in a try that is about to time out" {
+  with_server(() => {
+    team = hire_team()
+    reference = hang_in_late_try(team)
+    set_peer("bank", :ok)
+    expect retry(team.cy, reference) == 202
+    expect is_transmitted_within(25s, team, reference)
+  })
+}
+
 test "a batch that the bank refuses waits for an operator" {
   with_server(() => {
     team = hire_team()
