@@ -234,6 +234,22 @@ test "a retry isn't lost in a try that is about to time out" {
   })
 }
 
+// This spans the try, the saving of its failure, and the wait after it.
+type HalfSeconds = Int where 0 <= it <= 50
+
+test "whenever an operator retries, a try follows" (after: HalfSeconds, is_disk_slow: Bool) {
+  set_time_limit(5m)
+  with_server(() => {
+    team = hire_team()
+    reference = hang_in_late_try(team)
+    if is_disk_slow { set_disk_fault(:slow(500ms)) }
+    wait(500ms * after)
+    set_peer("bank", :ok)
+    expect retry(team.cy, reference) == 202
+    expect is_transmitted_within(40s, team, reference) and Peers.received == 1
+  })
+}
+
 test "a batch that the bank refuses waits for an operator" {
   with_server(() => {
     team = hire_team()
