@@ -44,7 +44,8 @@
   by itself, with waits that grow to ten minutes. After `refused` or `total_differs`, it waits for an
   operator's retry.
 - A retry by hand doesn't skip the question to the bank, or the wait after an earlier send. It gets
-  409 unless the batch is `sealed`.
+  409 unless the batch is `sealed`. If a try is under way, the next begins as soon as that fails,
+  unless it ends in `refused` or `total_differs`.
 - A batch is never sent if the bank has its reference with another total (`total_differs`).
 - An acknowledgment gets 404 `unknown_reference`, 409 `not_sent` or 409 `wrong_total`, tested in that
   order. A repeat of a right one gets 200, and changes nothing.

@@ -49,8 +49,7 @@ in the middle of a send. It doesn't acknowledge by itself, so the last call here
     get /batches/$ref/payments.csv $bo
     post /acknowledgments '{"reference": "'$ref'", "total": 1200.50}' $bank
 
-A release from before acceptances were saved won't open data that has one, so keep a backup if you
-may go back to it.
+An earlier release may not open this one's data, so keep a backup if you may go back to it.
 
 ## Routes
 

@@ -78,7 +78,7 @@ fn retry(caller: SignedIn<Text>, request: Request, reference: Str) -> Response {
   database.write(request, caller, (state, tx) => {
     _ = access.sign_as(state, tx, :operator)
     batch = state.step(reference, batch => batch.retry())
-    transmit.schedule(edit tx, reference)
+    transmit.hasten(edit state, edit tx, reference)
     Accepted(summary(reference, batch)).respond()
   })
 }

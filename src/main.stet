@@ -76,6 +76,7 @@ fn add_routes(edit router: http.Router<Text>, upstream: bank.Bank, settle_time: 
     with Net = BankLine {}, Http = client.new_pool() { transmit.run(upstream, settle_time) }
   })
 
+  router.background(() => transmit.follow_up_retries())
   router.health("/healthz", () => true)
 }
 

@@ -13,6 +13,8 @@ pub type State {
   pub batches: store.Table<Text, Batch, store.InMemory, BatchIndexes> = store.Table(),
   // By member's id. Everyone but an admin has a row.
   pub duties: store.Table<Text, List<Duty>> = store.Table(),
+  // By reference, each operator's retry that no try has begun for yet, and when to see to it again.
+  pub retries: store.Table<Text, Moment, store.InMemory, RetryIndexes> = store.Table(),
 }
 
 pub State is store.Tables
@@ -21,6 +23,12 @@ pub data BatchIndexes { status: store.Index<Text> }
 
 BatchIndexes is store.Indexes<Text, Batch> {
   fn add_keys(edit self, _reference: Text, batch: Batch) { @status.add(batch.status.name) }
+}
+
+pub data RetryIndexes { due: store.Due }
+
+pub RetryIndexes is store.Indexes<Text, Moment> {
+  fn add_keys(edit self, _reference: Text, time: Moment) { @due.add(time) }
 }
 
 pub const admin_role = 1
@@ -47,8 +55,8 @@ pub State is saved_state.Stored {
   keeps_jobs = true
 
   fn rules(before: State, after: State, edit tx: Tx) {
-    // A new table won't compile until it's listed here.
-    State { batches, duties } = after
+    // A new table won't compile until it's listed here. A retry only brings a try forward.
+    State { batches, duties, retries: _ } = after
 
     by_admin = duties.all_changes(before.duties, (_, _, _) => tx.role >= admin_role)
     tx.guard_rule("only an admin gives or takes a duty", by_admin)

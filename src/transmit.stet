@@ -32,6 +32,26 @@ pub inline fn schedule(edit tx: Tx, reference: Str) {
   if job_count(tx, reference) == 0 { panic("a job that was added is in the queue") }
 }
 
+// Has a try begin at once, or as soon as the one that's under way has failed. The queue can't be
+// asked for that, so the retry is saved, and put to the queue every second until a try begins.
+pub inline fn hasten(edit state: State, edit tx: Tx, reference: Str) {
+  schedule(edit tx, reference)
+  state.retries.put(reference, tx.now + 1s)
+}
+
+// Sees to the saved retries until the server stops.
+pub fn follow_up_retries() {
+  jobs.when_due(database, state => state.retries.times(it => it.due), follow_up)
+}
+
+fn follow_up(edit state: State, edit tx: Tx, reference: Str) {
+  if error.found(state.batches.get(reference)).needs_a_job() {
+    hasten(edit state, edit tx, reference)
+  } else {
+    state.retries.remove(reference)
+  }
+}
+
 // Transmits batches until the server stops. `settle_time` is the longest that the bank may take to
 // act on a request, once the service has stopped sending it.
 pub fn run(bank: Bank, settle_time: Duration) {
@@ -130,6 +150,7 @@ fn begin(reference: Str) -> Batch {
       state.batches.row(reference) == result and result.transmission is not none
     }
 
+    state.retries.remove(reference)  // This try is the one that was asked for.
     state.step(reference, batch => batch.begin_transmission(tx.now))
   })
 }

@@ -250,6 +250,30 @@ test "whenever an operator retries, a try follows" (after: HalfSeconds, is_disk_
   })
 }
 
+test "a retry is forgotten once a try has begun for it, or none is needed" {
+  with_server(() => {
+    team = hire_team()
+    failing = hang_in_late_try(team)
+    expect retry(team.cy, failing) == 202
+    set_peer("bank", :status(503))
+    wait(10m)
+
+    // The waits have grown again.
+    since = checkpoint()
+    wait(1m)
+    expect since.outgoing_calls("GET").size <= 1 and stored_rows("retries").is_empty()
+
+    set_peer("bank", :slow(5s))
+    Peers.set_habit(:refuses)
+    refused = team.sealed()
+    wait(1s)
+    expect retry(team.cy, refused) == 202 and stored_rows("retries").size == 1
+    wait(1m)
+    expect team.look_at(refused).text_at("transmission.problem") == "refused"
+    expect stored_rows("retries").is_empty()
+  })
+}
+
 test "a batch that the bank refuses waits for an operator" {
   with_server(() => {
     team = hire_team()
