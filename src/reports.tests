@@ -58,6 +58,20 @@ test "a sheet has each payment, and nothing that a spreadsheet would run or alte
   })
 }
 
+test "a sheet keeps a spreadsheet from making a date of a text, or rounding an amount" {
+  with_server(() => {
+    team = hire_team()
+    batch = march
+      .replace("Invoice 7", "March 2027")
+      .replace("00123456", "DEC2024")
+      .replace("50.25", "12345678901234567.89")
+    reference = team.ann.post("/batches", batch).text_at("reference")
+    rows = csv.decode<Row>(team.cy.get("/batches/{reference}/payments.csv").body, ',')
+    expect (rows[0].memo, rows[1].account, rows[1].amount)
+      == ("'March 2027", "'DEC2024", "'12345678901234567.89")
+  })
+}
+
 test "neither a stranger nor the bank reads a batch" {
   with_server(() => {
     reference = hire_team().drafted()
