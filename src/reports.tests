@@ -1,4 +1,5 @@
 import server/scenarios { Reply, anonymous, kill, start }
+import ./contents { Amount }
 import ./office { bank_caller, hire_team, march, with_server }
 
 with scenarios
@@ -81,4 +82,49 @@ test "neither a stranger nor the bank reads a batch" {
       }
     }
   })
+}
+
+// Returns the row that the sheet has for a payment.
+fn row_for(payment: Payment) -> Row {
+  var sheet = sheet_of([payment])
+  rows = csv.decode<Row>(sheet.take_text(), ',') catch e { panic("{e}") }
+  rows[0]
+}
+
+const usual = Payment { payee: "Acme", account: "GB1", amount: 1.00 }
+
+table Month | title: Str {
+  jan       | "January"
+  feb       | "February"
+  mar       | "March"
+  apr       | "April"
+  may       | "May"
+  jun       | "June"
+  jul       | "July"
+  aug       | "August"
+  sep       | "September"
+  oct       | "October"
+  nov       | "November"
+  dec       | "December"
+}
+
+test "no text with a month or a time of day is left to become a date" (month: Month, n: u8) {
+  name = each(month.title, month.name, month.title.first_bytes(4))
+  text = each("{name} {n}", "{n} {name} 2027", "{n}-{name}", "{name} {n}, 2027 9:30 pm", "{n} AM")
+  account = each("{name}{n}", "{n}{name}2027").upper_ascii()
+  row = row_for(Payment { ..usual, payee: text, account, memo: text })
+  expect row.payee == "'{text}" and row.memo == "'{text}" and row.account == "'{account}"
+}
+
+test "a text that a spreadsheet leaves alone isn't marked" {
+  text = each("Invoice 7", "March", "Rent for March 2027", "Mayo 5 Ltd", "A1", "3M", "Café 12")
+  row = row_for(Payment { ..usual, payee: text, memo: text })
+  expect row.payee == text and row.memo == text
+}
+
+test "an amount is a number exactly when a spreadsheet can hold it" (amount: Amount) {
+  digits = "{amount.units}".size
+    - (if amount.units % 100 == 0 { 2 } else if amount.units % 10 == 0 { 1 } else { 0 })
+  mark = if digits > 15 { "'" } else { "" }
+  expect row_for(Payment { ..usual, amount }).amount == "{mark}{amount}"
 }
