@@ -50,4 +50,5 @@
 - An acknowledgment gets 404 `unknown_reference`, 409 `not_sent` or 409 `wrong_total`, tested in that
   order. A repeat of a right one gets 200, and changes nothing.
 - Lists are oldest first, 50 to a page unless `limit` says otherwise, and at most 200.
-- The sheet puts a ' before a cell that a spreadsheet would run or alter, such as `=1+1` or `0012`.
+- The sheet puts a ' before a cell that a spreadsheet would run or alter, such as `=1+1`, `0012`,
+  `March 2027` or an amount of over 15 digits. It knows the months only in English.

@@ -64,13 +64,43 @@ fn download(_: SignedIn<Text>, request: Request, reference: Str) -> Response {
   })
 }
 
-// The formats keep a spreadsheet from running a name as a formula, or dropping an account's zeros.
+// The formats keep a spreadsheet from running a name as a formula, dropping an account's zeros,
+// making a date of a memo or rounding an amount.
 fn sheet_of(payments: [Payment]) -> csv.Writer {
-  var sheet = csv.Writer.for_people(',', [:words, :words, :general, :words])
+  var sheet = csv.Writer.for_people(',')
   sheet.write_row(["payee", "account", "amount", "memo"])
   for payment in payments {
-    sheet.write_row([payment.payee, payment.account, payment.amount.text(), payment.memo])
+    Payment { payee, account, amount, memo } = payment
+    number = amount.text()
+    formats = [
+      format_for(payee),
+      format_for(account),
+      csv.ColumnFormat.of_exact_number(number),
+      format_for(memo),
+    ]
+    sheet.write_row_with_nulls([payee, account, number, memo], nulls: [], kinds: formats)
   }
 
   sheet
+}
+
+// :words misses a date such as MAR12. :codes marks any cell with a digit, even "Invoice 7".
+fn format_for(text: Str) -> csv.ColumnFormat {
+  words = text.split_in(non_letters).filter(word => not word.is_empty())
+  if not words.is_empty() and words.all(word => is_date_word(word.lower_ascii())) {
+    :codes
+  } else {
+    :words
+  }
+}
+
+const non_letters = ascii_set_where(byte => not byte.is_letter())
+
+const months: [Str] = [
+  "january", "february", "march", "april", "may", "june", "july", "august", "september", "october",
+  "november", "december",
+]
+
+fn is_date_word(word: Str) -> Bool {
+  word is "am" | "pm" or (word.size >= 3 and months.any(month => month.starts_with(word)))
 }
