@@ -37,6 +37,16 @@ test "a draft with no payments, or a bad one, is refused" {
   })
 }
 
+test "a payee that shows as nothing, or hides text from the approver, is refused" {
+  with_server(() => {
+    ann = hire("ann", ["clerk"])
+
+    // A Hangul filler, a soft hyphen, and "Acme" with "Evil" after it in tag characters.
+    payee = each("\u{3164}", "\u{ad}", "Acme\u{e0045}\u{e0076}\u{e0069}\u{e006c}")
+    expect ann.post("/batches", batch_of(payment_of("1").replace("Acme", payee))).status() == 400
+  })
+}
+
 test "a draft whose total would overflow is refused" {
   with_server(() => {
     ann = hire("ann", ["clerk"])
