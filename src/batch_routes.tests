@@ -1,5 +1,6 @@
+import json
 import tasks
-import server/scenarios { anonymous }
+import server/scenarios { TestClient, anonymous }
 import ./office { hire, hire_team, key_for, march, send_approval, send_seal, with_server }
 
 with scenarios
@@ -44,6 +45,70 @@ test "a payee that shows as nothing, or hides text from the approver, is refused
     // A Hangul filler, a soft hyphen, and "Acme" with "Evil" after it in tag characters.
     payee = each("\u{3164}", "\u{ad}", "Acme\u{e0045}\u{e0076}\u{e0069}\u{e006c}")
     expect ann.post("/batches", batch_of(payment_of("1").replace("Acme", payee))).status() == 400
+  })
+}
+
+// Whether a draft and a revision are taken with this text, in each place that takes one.
+fn verdicts_on(text: Str, clerk: TestClient) -> List<Bool> {
+  reference = clerk.post("/batches", march).text_at("reference")
+  ["March", "Acme Ltd", "Invoice 7"].flat_map(place => {
+    body = march.replace(json.quote(place), json.quote(text))
+    [clerk.post("/batches", body), clerk.put("/batches/{reference}", body)].map(
+      reply => reply.status() != 400
+    )
+  })
+}
+
+// These are from Unicode's list of characters that draw nothing, with a blank Braille cell and some
+// that are no characters at all. It leaves out those that only shape the letters beside them.
+const unseen: [(Int, Int)] = [
+  (0xad, 0xad),
+  (0x34f, 0x34f),
+  (0x115f, 0x1160),
+  (0x17b4, 0x17b5),
+  (0x180e, 0x180e),
+  (0x200b, 0x200b),
+  (0x200e, 0x200f),
+  (0x2060, 0x206f),
+  (0x2800, 0x2800),
+  (0x3164, 0x3164),
+  (0xe000, 0xf8ff),
+  (0xfdd0, 0xfdef),
+  (0xfeff, 0xfeff),
+  (0xffa0, 0xffa0),
+  (0xfff0, 0xfffb),
+  (0x1d173, 0x1d17a),
+  (0xe0000, 0xe00ff),
+]
+
+test "no text in a draft has a character that an approver can't see" (pick: u16) {
+  set_time_limit(5m)
+  with_server(() => {
+    ann = hire("ann", ["clerk"])
+    for (first, last) in unseen {
+      char = Char.of(u32(first + pick % (last - first + 1))) else panic("that's a character")
+      expect not verdicts_on("Ac{char}me", ann).has(true)
+    }
+  })
+}
+
+test "a title or a payee has something to see, in any script" {
+  with_server(() => {
+    ann = hire("ann", ["clerk"])
+    for blank in ["\u{fe0f}", "\u{200d} \u{a0}", "\u{e0100}"] {
+      expect verdicts_on(blank, ann) == [false, false, false, false, true, true]
+    }
+
+    // These have a no-break space, an accent, a non-joiner, a variant of a kanji, and an emoji.
+    for name in [
+      "A\u{a0}B",
+      "Cafe\u{301}",
+      "می\u{200c}خواهم",
+      "葛\u{e0100}",
+      "❤\u{fe0f}\u{200d}🔥",
+    ] {
+      expect not verdicts_on(name, ann).has(false)
+    }
   })
 }
 
