@@ -31,8 +31,10 @@
 ## Other rules
 - Amounts are in one currency, are over zero, and have at most two places. A draft whose total would
   be over 92,233,720,368,547,758.07 gets 400 `total_too_large`.
-- A title, a payee or a memo is one line of at most 140 printable characters. An account is 1 to 34
-  capital letters and digits, and its check digits aren't tested.
+- A title, a payee or a memo is one line of at most 140 printable characters, and only a memo may
+  be blank. A draft or a revision gets 400 for an invisible character, such as a soft hyphen, unless
+  it's a space, a joiner or a variation selector. Letters that look alike aren't told apart.
+- An account is 1 to 34 capital letters and digits, and its check digits aren't tested.
 - Two payments or batches that look alike are both paid.
 - Each revision raises a draft's `revision`, and approving any other gets 409 `stale_revision`.
 - Someone may have several duties, or none. Everyone who is signed in, but for the bank, may read

@@ -5,7 +5,8 @@ import server/http { Accepted, Created, Reply, Request, Response, SignedIn }
 import server/verbs { Verbs }
 import ./access
 import ./batch { Batch }
-import ./contents { Contents, Label, Payments }
+import ./contents { Contents }
+import ./legible { NewPayments, NewTitle }
 import ./replies { summary }
 import ./state { State, database }
 import ./transmit
@@ -24,10 +25,10 @@ pub fn add_routes(edit router: http.Router<Text>) {
   router.write("POST /batches/:reference/retry", retry)
 }
 
-data Draft is Json { title: Label, payments: Payments }
+data Draft is Json { title: NewTitle, payments: NewPayments }
 
 fn Draft.contents(self) -> Contents {
-  Contents.of(@title, @payments)
+  Contents.of(@title, copy @payments)
     else fail error.bad_request("The payments add up to too much.", code: "total_too_large")
 }
 
