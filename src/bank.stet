@@ -62,7 +62,10 @@ spec fn bank_denied() -> Bool {
 pub fn Bank.look_up(self, reference: Str, total: Money) -> Acceptance? {
   claim (succeeds and result is not none) == bank_confirmed(reference, total)
   claim (succeeds and result is none) == bank_denied()
-  claim if succeeds and result is some(word) { word.reference == reference and word.total == total }
+  claim if succeeds and result is some(word) {
+    word.reference == reference and word.total == total and bank_confirmed(reference, total)
+  }
+
   claim before web.Client.send(_, _, request) { request.method == "GET" }
 
   question = web.Request { headers: [("cache-control", "no-cache")] }
@@ -75,7 +78,9 @@ pub fn Bank.look_up(self, reference: Str, total: Money) -> Acceptance? {
 pub fn Bank.submit(self, reference: Str, contents: Contents) -> Acceptance {
   claim succeeds == bank_confirmed(reference, contents.total)
   claim if succeeds {
-    result.reference == reference and result.total == contents.total
+    result.reference == reference
+      and result.total == contents.total
+      and bank_confirmed(reference, contents.total)
   }
 
   // It makes one request, which the client neither repeats nor follows to another address.
