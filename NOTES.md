@@ -9,11 +9,26 @@
 - **May an approved batch be edited before it's sealed?** We say no. It can't go back to draft, so
   the edit would be paid without approval.
 - **Can a batch be canceled?** SPEC.md has no such state, so there's none. Leave an unwanted batch
-  unsealed. A sealed one is sent however long the bank is down.
+  unsealed. A sealed one is sent however long the bank is down. One that was refused can always be
+  retried, so if it has been drafted afresh, a retry of the old one could pay those suppliers twice.
 - **May the bank acknowledge a batch that it refused?** We say yes, if the total is right. It has been
   sent, and the bank's later word wins. It's then never sent again.
 - **Is the admin trusted?** We say yes. They choose each person's first password, and could make two
-  accounts for one person, who could then approve their own batch.
+  accounts for one person, who could then approve their own batch. With a bank key, they could also
+  acknowledge a batch that the bank refused.
+- **How does an admin leave, or someone get a lost password back?** Neither has a route. A new
+  `ADMIN_NAME` adds an admin, but the old one keeps their access, and isn't listed.
+- **Does an approval outlast its approver's dismissal?** We say yes. The batch can still be sealed.
+- **What should follow a restore from a backup?** The bank knows a batch only by its reference and
+  total. If one that was paid comes back as a draft, and is revised to the same total, it counts as
+  transmitted though the bank has the earlier payments. An acknowledgment gets `not_sent` until the
+  batch has been sealed again. So compare with the bank's records after a restore.
+- **Should old batches leave memory?** None is ever removed. Once memory is full, a seal, a retry or
+  even a revision that shrinks a draft can get 507, until the service is given more. With 1 GB,
+  that begins after about 40 of the largest batches.
+- **May a backlog of resends hold up other batches?** We say yes, to go easy on a bank that has just
+  failed. At most eight tries run at once, and one that waits out `BANK_SETTLE_TIME` counts. At its
+  default, 30 resends take four minutes or more, and can hold up a new batch for three.
 
 ## What must always hold
 1. The bank never accepts a batch twice, whenever the service is stopped.

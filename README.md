@@ -143,8 +143,11 @@ Only tested:
   holds only if the bank answers truthfully and keeps within `BANK_SETTLE_TIME`, and the queue runs
   each job, one try at a time.
 - That the saves are on disk before the bank is called, and that the wait lasts its full time.
+- That each connection to the bank drops what it hasn't delivered when the service is killed.
+- That a try follows an operator's retry.
 - That a job holds its own batch's reference, the addresses of the bank's calls, and which problem a
   failed call counts as.
 - That the routes save the payments that they're sent, accept what they should, and give the right
   refusals. src/lifecycle.tests compares them with a plain model, over generated steps and stops.
-- Signing in, keys, who may retry a batch that isn't stuck, the lists and the sheet.
+- Signing in, keys, who may retry a batch that isn't stuck, and which texts a draft may have.
+- The lists, the sheet, and that an approver is shown the payments of the revision that they name.
