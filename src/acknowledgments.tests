@@ -1,26 +1,22 @@
 import tasks
-import server/scenarios { Peers, Reply, TestClient, anonymous, becomes_true, set_peer, wait }
-import ./office { admin, bank_caller, hire_team, log_in, with_server }
+import server/scenarios { Peers, anonymous, becomes_true, set_peer, wait }
+import ./office { admin, bank_caller, hire_team, log_in, send_receipt, with_server }
 import ./test_bank { Habit, TestBank }
 
 with scenarios, Peers = TestBank {}
-
-fn send(client: TestClient, reference: Str, total: Str = "1250.75") -> Reply {
-  client.post("/acknowledgments", "\{\"reference\":\"{reference}\",\"total\":{total}\}")
-}
 
 test "the bank acknowledges a batch by its reference and total, and may do so again" {
   with_server(() => {
     (team, bank) = (hire_team(), bank_caller())
     reference = team.sealed()
     wait(1s)
-    expect send(bank, reference).text_at("status") == "acknowledged"
+    expect send_receipt(bank, reference).text_at("status") == "acknowledged"
     first = team.look_at(reference)
     expect first.text_at("status") == "acknowledged"
 
     wait(1s)
-    expect send(bank, reference).status() == 200
-    expect send(bank, reference, "1.00").text_at("error") == "wrong_total"
+    expect send_receipt(bank, reference).status() == 200
+    expect send_receipt(bank, reference, "1.00").text_at("error") == "wrong_total"
     expect team.look_at(reference).body == first.body
   })
 }
@@ -30,14 +26,14 @@ test "an unknown reference or a wrong total is refused" {
     (team, bank) = (hire_team(), bank_caller())
     reference = team.sealed()
     wait(1s)
-    unknown = send(bank, "{reference}0")
+    unknown = send_receipt(bank, "{reference}0")
     expect unknown.status() == 404 and unknown.text_at("error") == "unknown_reference"
     for total in ["1250.74", "1250.76", "125075", "-1250.75", "0"] {
-      refusal = send(bank, reference, total)
+      refusal = send_receipt(bank, reference, total)
       expect refusal.status() == 409 and refusal.text_at("error") == "wrong_total"
     }
 
-    expect send(bank, reference, "1250.751").status() == 400
+    expect send_receipt(bank, reference, "1250.751").status() == 400
     expect team.status_of(reference) == "transmitted"
   })
 }
@@ -48,7 +44,9 @@ test "a batch that was never sent can't be acknowledged" {
     set_peer("bank", :down)
     references = [team.drafted(), team.approved(), team.sealed()]
     wait(1s)
-    for reference in references { expect send(bank, reference).text_at("error") == "not_sent" }
+    for reference in references {
+      expect send_receipt(bank, reference).text_at("error") == "not_sent"
+    }
   })
 }
 
@@ -59,7 +57,7 @@ test "only the bank acknowledges, and only while its key lasts" {
     reference = team.sealed()
     wait(1s)
     for client in [anonymous(), team.ann, team.cy, log_in("bo"), admin(), former_bank] {
-      expect send(client, reference).status() == 401
+      expect send_receipt(client, reference).status() == 401
     }
   })
 }
@@ -71,7 +69,7 @@ test "an acknowledgment may overtake the bank's reply to the batch, or stand in 
     reference = team.sealed()
     wait(3s)
     expect team.status_of(reference) == "sealed"
-    expect send(bank, reference).status() == 200
+    expect send_receipt(bank, reference).status() == 200
 
     first = team.look_at(reference)
     expect first.text_at("transmitted_at") == first.text_at("acknowledged_at")
@@ -86,11 +84,11 @@ test "whatever fails, an acknowledgment that was answered is kept" {
     (team, bank) = (hire_team(), bank_caller())
     reference = team.sealed()
     expect becomes_true(1s, () => Peers.received == 1)
-    replies = simulate(() => tasks.map_index(2, _ => send(bank, reference)))
+    replies = simulate(() => tasks.map_index(2, _ => send_receipt(bank, reference)))
     if replies.any(reply => reply.end is :status(200)) {
       expect team.status_of(reference) == "acknowledged"
     }
 
-    expect send(bank, reference).status() == 200
+    expect send_receipt(bank, reference).status() == 200
   })
 }

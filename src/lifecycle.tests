@@ -4,7 +4,9 @@
 import json
 import server/scenarios { Peers, Reply, TestClient, becomes_true, wait }
 import ./contents { Money }
-import ./office { Stop, bank_caller, hire, restart_after, send_approval, send_seal, with_server }
+import ./office {
+  Stop, bank_caller, hire, restart_after, send_approval, send_retry, send_seal, with_server,
+}
 import ./test_bank { Habit, TestBank }
 
 with scenarios, Peers = TestBank {}
@@ -94,13 +96,12 @@ fn Office.acknowledge(self, reference: Str, cents: Int) -> Reply {
 }
 
 fn Office.send(self, step: Step, reference: Str, model: Model) -> Reply {
-  path = "/batches/{reference}"
   match step {
-    :revise(person, cents) => @client(person).put(path, paying(cents))
+    :revise(person, cents) => @client(person).put("/batches/{reference}", paying(cents))
     :approve(person) => send_approval(@client(person), reference, model.revision)
     :approve_first_revision(person) => send_approval(@client(person), reference, 1)
     :seal(person, _) => send_seal(@client(person), reference)
-    :retry(person, _) => @client(person).post("{path}/retry", "")
+    :retry(person, _) => send_retry(@client(person), reference)
     :acknowledge => @acknowledge(reference, model.cents)
     :acknowledge_another_total => @acknowledge(reference, model.cents + 1)
   }

@@ -85,6 +85,18 @@ pub fn send_seal(clerk: TestClient, reference: Str) -> Reply {
   clerk.post("/batches/{reference}/seal", "")
 }
 
+pub fn send_retry(operator: TestClient, reference: Str) -> Reply {
+  operator.post("/batches/{reference}/retry", "")
+}
+
+pub fn send_cancel(client: TestClient, reference: Str, reason: Str = "Wrong month") -> Reply {
+  client.post("/batches/{reference}/cancel", json.object().put("reason", reason).finish())
+}
+
+pub fn send_receipt(bank: TestClient, reference: Str, total: Str = "1250.75") -> Reply {
+  bank.post("/acknowledgments", "\{\"reference\":\"{reference}\",\"total\":{total}\}")
+}
+
 // Each of these takes March's payments as far as its name says, and returns the reference.
 pub fn Team.drafted(self) -> Text { @ann.post("/batches", march).text_at("reference") }
 

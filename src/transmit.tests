@@ -4,7 +4,7 @@ import server/scenarios {
   Peers, TestClient, becomes_true, checkpoint, consistently, day, kill, move_clock, power_loss,
   send_sigterm, set_disk_fault, set_peer, start, stored_rows, wait,
 }
-import ./office { Stop, Team, hire_team, restart_after, send_seal, with_server }
+import ./office { Stop, Team, hire_team, restart_after, send_retry, send_seal, with_server }
 import ./test_bank { Habit, TestBank }
 
 with scenarios, Peers = TestBank {}
@@ -174,9 +174,7 @@ test "whatever fails, the bank accepts each sealed batch exactly once" {
   })
 }
 
-fn retry(operator: TestClient, reference: Str) -> Int {
-  operator.post("/batches/{reference}/retry", "").status()
-}
+fn retry(operator: TestClient, reference: Str) -> Int { send_retry(operator, reference).status() }
 
 test "only an operator retries, and only a batch that is waiting for the bank" {
   with_server(() => {

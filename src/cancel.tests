@@ -1,0 +1,144 @@
+// Stopping a batch for good.
+import server/scenarios { Peers, Reply, becomes_true, checkpoint, set_peer, wait }
+import ./office {
+  Team, bank_caller, hire, hire_team, march, restart_after, send_approval, send_cancel,
+  send_receipt, send_retry, send_seal,
+}
+import ./test_bank { TestBank }
+
+with scenarios, Peers = TestBank {}
+
+fn with_server(scene: fn()) { office.with_settings(["BANK_SETTLE_TIME=3s"], scene) }
+
+fn refusal(reply: Reply) -> Text { "{reply.status()} {reply.text_at("error")}" }
+
+// Seals a batch for 100.00, and returns its reference once the bank has refused it. The bank would
+// then accept it.
+fn refused(team: Team) -> Text {
+  reference = team.ann.post("/batches", march.replace("1200.50", "49.75")).text_at("reference")
+  _ = send_approval(team.bo, reference)
+  Peers.set_habit(:refuses)
+  _ = send_seal(team.ann, reference)
+  expect becomes_true(2s, () => team.look_at(reference).contains("refused"))
+  Peers.set_habit(:prompt)
+  reference
+}
+
+test "anyone with a duty cancels a draft, which can then only be read" {
+  with_server(() => {
+    team = hire_team()
+    reference = team.drafted()
+    expect refusal(send_cancel(hire("ed", []), reference)) == "403 not_your_duty"
+    expect send_cancel(team.bo, reference, " ").status() == 400
+    expect refusal(send_cancel(team.bo, "nothing")) == "404 unknown_reference"
+
+    canceled = send_cancel(team.bo, reference, "Wrong month")
+    expect canceled.status() == 200 and canceled.text_at("status") == "canceled"
+    bos_id = send_approval(team.bo, team.drafted()).text_at("approved.by")
+    expect canceled.text_at("canceled.by") == bos_id
+    expect canceled.text_at("canceled.reason") == "Wrong month"
+    expect team.look_at(reference).text_at("canceled.at") == canceled.text_at("canceled.at")
+
+    expect refusal(send_cancel(team.bo, reference)) == "409 wrong_status"
+    expect refusal(team.ann.put("/batches/{reference}", march)) == "409 wrong_status"
+    expect refusal(send_approval(team.bo, reference)) == "409 wrong_status"
+    expect team.cy.get("/batches?status=canceled").contains(reference)
+    expect not team.cy.get("/batches?status=draft").contains(reference)
+    expect team.cy.get("/batches/{reference}/payments.csv").contains("Acme Ltd")
+  })
+}
+
+test "a reason has a title's rules" {
+  with_server(() => {
+    team = hire_team()
+    reference = team.drafted()
+    for reason in ["", "a".repeat(141), "two\nlines", "\u{3164}", "soft\u{ad}hyphen"] {
+      expect send_cancel(team.ann, reference, reason).status() == 400
+    }
+
+    expect team.ann.post("/batches/{reference}/cancel", `{}`).status() == 400
+    expect send_cancel(team.ann, reference, "é".repeat(140)).status() == 200
+  })
+}
+
+test "an approved batch that is canceled keeps its approval, and can't be sealed" {
+  with_server(() => {
+    team = hire_team()
+    since = checkpoint()
+    reference = team.approved()
+    approval = team.look_at(reference).json_at("approved")
+    expect send_cancel(team.ann, reference).json_at("approved") == approval
+    expect refusal(send_seal(team.ann, reference)) == "409 wrong_status"
+    wait(1m)
+    expect since.outgoing_calls("").is_empty()
+  })
+}
+
+test "an operator cancels a refused batch, which is never sent again" {
+  with_server(() => {
+    (team, bank) = (hire_team(), bank_caller())
+    reference = refused(team)
+    since = checkpoint()
+    for client in [team.ann, team.bo] {
+      expect refusal(send_cancel(client, reference)) == "403 not_your_duty"
+    }
+
+    expect send_cancel(team.cy, reference).status() == 200
+    canceled = team.look_at(reference)
+    expect canceled.text_at("status") == "canceled" and canceled.int_at("transmission.sends") == 1
+    expect refusal(send_retry(team.cy, reference)) == "409 wrong_status"
+    for total in ["100.00", "99.00"] {
+      before = checkpoint()
+      expect refusal(send_receipt(bank, reference, total)) == "409 canceled"
+      expect before.log_lines().any(line => {
+        line.contains(reference) and line.contains("needs an operator")
+      })
+    }
+
+    restart_after(:kill)
+    wait(1h)
+    expect team.look_at(reference).body == canceled.body and since.outgoing_calls("").is_empty()
+  })
+}
+
+test "a refused batch can't be canceled while it's being retried, or once it's transmitted" {
+  with_server(() => {
+    team = hire_team()
+    reference = refused(team)
+    expect send_retry(team.cy, reference).status() == 202
+    expect refusal(send_cancel(team.cy, reference)) == "409 may_be_at_bank"
+    expect becomes_true(5s, () => team.status_of(reference) == "transmitted")
+    expect refusal(send_cancel(team.cy, reference)) == "409 wrong_status"
+  })
+}
+
+test "a batch can't be canceled while the bank doesn't answer" {
+  with_server(() => {
+    team = hire_team()
+    set_peer("bank", each(:stall, :down))
+    reference = team.sealed()
+    for _ in 0..2 {
+      for client in [team.ann, team.cy] {
+        expect refusal(send_cancel(client, reference)) == "409 may_be_at_bank"
+      }
+
+      wait(30s)
+    }
+
+    set_peer("bank", :ok)
+    expect send_retry(team.cy, reference).status() == 202
+    expect becomes_true(25s, () => team.status_of(reference) == "transmitted")
+    expect Peers.received == 1
+  })
+}
+
+test "a batch can't be canceled if the bank has its reference with another total" {
+  with_server(() => {
+    team = hire_team()
+    reference = team.approved()
+    Peers.has_from_before(reference, 99.00)
+    _ = send_seal(team.ann, reference)
+    expect becomes_true(2s, () => team.look_at(reference).contains("total_differs"))
+    expect refusal(send_cancel(team.cy, reference)) == "409 may_be_at_bank"
+  })
+}
