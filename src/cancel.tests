@@ -1,10 +1,11 @@
 // Stopping a batch for good.
-import server/scenarios { Peers, Reply, becomes_true, checkpoint, set_peer, wait }
+import tasks
+import server/scenarios { PeerResponse, Peers, Reply, becomes_true, checkpoint, set_peer, wait }
 import ./office {
-  Team, bank_caller, hire, hire_team, march, restart_after, send_approval, send_cancel,
+  Stop, Team, bank_caller, hire, hire_team, march, restart_after, send_approval, send_cancel,
   send_receipt, send_retry, send_seal,
 }
-import ./test_bank { TestBank }
+import ./test_bank { Habit, TestBank }
 
 with scenarios, Peers = TestBank {}
 
@@ -140,5 +141,103 @@ test "a batch can't be canceled if the bank has its reference with another total
     _ = send_seal(team.ann, reference)
     expect becomes_true(2s, () => team.look_at(reference).contains("total_differs"))
     expect refusal(send_cancel(team.cy, reference)) == "409 may_be_at_bank"
+  })
+}
+
+// Each of these delays is within the default BANK_SETTLE_TIME.
+table Line | response: PeerResponse {
+  clear    | :ok
+  down     | :down
+  stalled  | :stall
+  slow     | :slow(30s)
+  late     | :late(40s)
+}
+
+type Seconds = Int where 0 <= it <= 90
+type Event = retry | pause(Seconds) | stop(Stop) | bank(Habit) | line(Line)
+type Events = List<Event> where it.size <= 10
+
+// An operator tries to cancel all the while, but first waits for this many refusals.
+type Patience = Int where 0 <= it <= 2
+
+test "whatever the bank does, a batch ends up canceled or paid, and never both" (
+  first: Habit,
+  events: Events,
+  patience: Patience,
+) {
+  set_time_limit(5m)
+  office.with_server(() => {
+    team = hire_team()
+    Peers.set_habit(each(first, Habit.refuses))
+    reference = team.sealed()
+    var canceled: Text? = none, refusals_left: Int = patience
+    for event in [Event.pause(1)] + events + [Event.line(:clear), :bank(:refuses), :pause(90)] {
+      match event {
+        :retry => _ = send_retry(team.cy, reference)
+        :pause(seconds) => wait(1s * seconds)
+        :stop(how) => restart_after(how)
+        :bank(habit) => Peers.set_habit(habit)
+        :line(line) => set_peer("bank", line.response, optional: true)
+      }
+
+      if canceled is not none { continue }
+      is_refused = team.look_at(reference).contains("refused")
+      if is_refused and refusals_left > 0 {
+        refusals_left -= 1
+        expect send_retry(team.cy, reference).status() == 202
+      } else if send_cancel(team.cy, reference).status() == 200 {
+        canceled = team.look_at(reference).body
+      } else {
+        expect not is_refused
+      }
+    }
+
+    Peers.set_habit(:prompt)
+    wait(15m)
+    _ = send_retry(team.cy, reference)
+    wait(2m)
+    expect Peers.accepted.has(reference) == (canceled is none)
+    if canceled is some(shown) { expect team.look_at(reference).body == shown }
+  })
+}
+
+test "when a cancel races a seal, a retry or an acknowledgment, only one of them happens" {
+  set_time_limit(5m)
+  with_server(() => {
+    (team, bank) = (hire_team(), bank_caller())
+    rival = each("seal", "retry", "acknowledge")
+    reference = if rival == "seal" { team.approved() } else { refused(team) }
+    (canceled, other) = simulate(
+      only: [],
+      () => tasks.all(
+        () => send_cancel(team.cy, reference),
+        () => match rival {
+          "seal" => send_seal(team.ann, reference)
+          "retry" => send_retry(team.cy, reference)
+          else => send_receipt(bank, reference, "100.00")
+        },
+      ),
+    )
+
+    is_canceled = canceled.status() == 200
+    expect (if is_canceled { other } else { canceled }).status() == 409
+    expect is_canceled or other.status() is 200 | 202
+    wait(1m)
+    expect (team.status_of(reference) == "canceled") == is_canceled
+    expect Peers.accepted.has(reference) == (not is_canceled and rival != "acknowledge")
+  })
+}
+
+test "whatever fails, a cancel that was answered is kept" {
+  set_time_limit(5m)
+  with_server(() => {
+    team = hire_team()
+    reference = refused(team)
+    reply = simulate(() => send_cancel(team.cy, reference))
+    _ = send_retry(team.cy, reference)
+    wait(1m)
+    is_canceled = team.status_of(reference) == "canceled"
+    expect is_canceled or reply.end is not :status(200)
+    expect Peers.accepted.has(reference) == not is_canceled
   })
 }

@@ -5,7 +5,8 @@ import json
 import server/scenarios { Peers, Reply, TestClient, becomes_true, wait }
 import ./contents { Money }
 import ./office {
-  Stop, bank_caller, hire, restart_after, send_approval, send_retry, send_seal, with_server,
+  Stop, bank_caller, hire, restart_after, send_approval, send_cancel, send_retry, send_seal,
+  with_server,
 }
 import ./test_bank { Habit, TestBank }
 
@@ -15,6 +16,7 @@ table Person | duties: List<Text> {
   ann        | ["clerk"]
   bo         | ["approver"]
   di         | ["clerk", "approver", "operator"]
+  ed         | []
 }
 
 type Cents = Int where 1 <= it <= 1_000_000
@@ -25,6 +27,7 @@ type Step =
   | approve_first_revision(Person)
   | seal(Person, Habit)
   | retry(Person, Habit)
+  | cancel(Person)
   | acknowledge
   | acknowledge_another_total
 
@@ -71,7 +74,16 @@ fn Model.apply(edit self, step: Step) -> Text? {
       if @status != "sealed" { return "wrong_status" }
       @send_to(habit)
     }
+    :cancel(person) => {
+      if person.duties.is_empty() { return "not_your_duty" }
+      if @status is "transmitted" | "acknowledged" | "canceled" { return "wrong_status" }
+
+      // A batch that has stayed sealed this long was refused.
+      if @status == "sealed" and not person.duties.has("operator") { return "not_your_duty" }
+      @status = "canceled"
+    }
     :acknowledge | :acknowledge_another_total => {
+      if @status == "canceled" { return "canceled" }
       if @sends == 0 { return "not_sent" }
       if step is :acknowledge_another_total { return "wrong_total" }
       @status = "acknowledged"
@@ -102,6 +114,7 @@ fn Office.send(self, step: Step, reference: Str, model: Model) -> Reply {
     :approve_first_revision(person) => send_approval(@client(person), reference, 1)
     :seal(person, _) => send_seal(@client(person), reference)
     :retry(person, _) => send_retry(@client(person), reference)
+    :cancel(person) => send_cancel(@client(person), reference)
     :acknowledge => @acknowledge(reference, model.cents)
     :acknowledge_another_total => @acknowledge(reference, model.cents + 1)
   }
@@ -134,7 +147,10 @@ fn Office.compare(self, reference: Str, model: Model) {
   expect shown.text_at("status") == model.status and shown.int_at("revision") == model.revision
   expect shown.json_at("total") == "{Money.units(model.cents)}"
   if model.sends > 0 { expect shown.int_at("transmission.sends") == model.sends }
-  expect @client(:bo).get("/batches?status={model.status}").contains(reference)
+  for status in ["draft", "approved", "sealed", "transmitted", "acknowledged", "canceled"] {
+    is_listed = @client(:bo).get("/batches?status={status}").contains(reference)
+    expect is_listed == (status == model.status)
+  }
 
   paid = Peers.accepted.get(reference)?.total.units
   expect paid == if model.is_paid { some(model.cents) } else { none }
