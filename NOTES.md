@@ -8,9 +8,6 @@
   default. If the real bank can be slower and doesn't drop repeats, raise that, or it may pay twice.
 - **May an approved batch be edited before it's sealed?** We say no. It can't go back to draft, so
   the edit would be paid without approval.
-- **Can a batch be canceled?** SPEC.md has no such state, so there's none. Leave an unwanted batch
-  unsealed. A sealed one is sent however long the bank is down. One that was refused can always be
-  retried, so if it has been drafted afresh, a retry of the old one could pay those suppliers twice.
 - **May the bank acknowledge a batch that it refused?** We say yes, if the total is right. It has been
   sent, and the bank's later word wins. It's then never sent again.
 - **Is the admin trusted?** We say yes. They choose each person's first password, and could make two
@@ -33,7 +30,8 @@
 ## What must always hold
 1. The bank never accepts a batch twice, whenever the service is stopped.
 2. No byte about a batch reaches the bank until the start of its transmission is on disk.
-3. A batch only moves forward: draft, approved, sealed, transmitted, acknowledged.
+3. A batch only moves forward: draft, approved, sealed, transmitted, acknowledged. The one way out is
+   to be canceled.
 4. Nobody approves a batch that they drafted.
 5. What is paid is what was approved: an approval is of the revision that the approver read, and a
    batch's contents never change once it has left draft.
@@ -42,6 +40,9 @@
 8. A batch is `transmitted` only on the bank's word, and `acknowledged` only by the bank's call.
 9. A sealed batch has exactly one job, or else a problem that needs an operator.
 10. Who took each step, and when, never changes.
+11. A canceled batch is never sent again, and never changes.
+12. No batch is canceled while the bank has it or could yet accept it, given a truthful bank that
+    keeps within `BANK_SETTLE_TIME`.
 
 ## Other rules
 - Amounts are in one currency, are over zero, and have at most two places. A draft whose total would
@@ -59,13 +60,20 @@
 - A batch stays `sealed` until the bank says that it has it, and `transmission.problem` says why the
   last try failed. After `no_answer`, `unclear_answer` or `not_authorized`, the service tries again
   by itself, with waits that grow to ten minutes. After `refused` or `total_differs`, it waits for an
-  operator's retry.
+  operator.
 - A retry by hand doesn't skip the question to the bank, or the wait after an earlier send. It gets
   409 unless the batch is `sealed`. If a try is under way, the next begins as soon as that fails,
   unless it ends in `refused` or `total_differs`.
 - A batch is never sent if the bank has its reference with another total (`total_differs`).
-- An acknowledgment gets 404 `unknown_reference`, 409 `not_sent` or 409 `wrong_total`, tested in that
-  order. A repeat of a right one gets 200, and changes nothing.
+- A cancel by someone with no duty gets 403 `not_your_duty`, whatever the batch. Otherwise a
+  transmitted, acknowledged or canceled batch gets 409 `wrong_status`, and a sealed one gets 409
+  `may_be_at_bank` unless its problem is `refused`. For that one, anyone but an operator gets 403
+  `not_your_duty`. The reason has a title's rules.
+- A canceled batch keeps its contents, signatures and transmission, and can still be read and
+  downloaded. Revising, approving, sealing or retrying it gets 409 `wrong_status`.
+- An acknowledgment gets 404 `unknown_reference`, 409 `canceled`, 409 `not_sent` or 409
+  `wrong_total`, tested in that order. One of a canceled batch is logged as needing an operator. A
+  repeat of a right one gets 200, and changes nothing.
 - Lists are oldest first, 50 to a page unless `limit` says otherwise, and at most 200.
 - The sheet puts a ' before a cell that a spreadsheet would run or alter, such as `=1+1`, `0012`,
   `March 2027` or an amount of over 15 digits. It knows the months only in English.

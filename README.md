@@ -3,7 +3,8 @@
 An HTTP service that takes batches of supplier payments through draft, approved, sealed,
 transmitted and acknowledged. A clerk drafts a batch, a second person approves it, and once a clerk
 has sealed it the service sends it to the bank. The service may be stopped at any moment: it resumes
-by asking the bank what it has. NOTES.md has the open questions and the finer rules.
+by asking the bank what it has. A batch that isn't wanted can be canceled for good, until it's sealed
+or once the bank has refused it. NOTES.md has the open questions and the finer rules.
 
 ## Running it
 
@@ -63,6 +64,7 @@ Send a login's token or an API key as a bearer token. A person's key works on th
 | `POST /batches/:reference/approve` | another approver | Approves the `{revision}` that they read |
 | `POST /batches/:reference/seal` | clerk | Seals it, which starts its transmission |
 | `POST /batches/:reference/retry` | operator | Has a sealed batch tried now |
+| `POST /batches/:reference/cancel` | any duty | Cancels it, with a `{reason}`. A refused one takes an operator |
 | `GET /batches?status=&limit=&from=` | team | Lists batches. `from` is the last page's `next` |
 | `GET /batches/:reference` | team | Shows a batch, with its payments and its transmission |
 | `GET /batches/:reference/payments.csv` | team | Downloads its payments as a sheet |
@@ -74,6 +76,9 @@ Send a login's token or an API key as a bearer token. A person's key works on th
 | `GET`, `POST /people` | admin | A new person is `{name, password, duties}` |
 | `PUT /people/:id/duties`, `DELETE /people/:id` | admin | Sets `{duties}`, or dismisses them |
 | `GET /healthz` | anyone | Says whether the service is ready |
+
+Cancel a refused batch before you draft a copy of it. The service doesn't know that they're alike,
+and a retry of the old one would pay its suppliers twice.
 
 A refusal is `{error, message}`. A batch has at most 10,000 payments. Every batch stays in memory,
 and writes get 507 once three quarters of the memory is in use.
@@ -96,6 +101,9 @@ Proved, for every change that any route or job can make (src/batch_rules.stet, a
 `Batch` and `Contents`):
 - A batch starts as a draft, never moves back, and is never removed. It skips no step, except that
   an early acknowledgment takes a sealed batch that has been sent through transmitted at once.
+- It's canceled only as a draft, when approved, or when sealed with the problem `refused`. That takes
+  an account with a duty, and an operator's if it's sealed. It keeps its contents, signatures and
+  transmission, saves who canceled it and when, and never changes again.
 - It's drafted by a clerk's account, approved by a different account that is an approver's, and
   sealed by a clerk's account. None of those signatures ever changes.
 - The times at which it's sealed, transmitted and acknowledged are those of the changes that did so,
@@ -127,14 +135,16 @@ Proved of single steps:
   is told never to give one up. A job is added only for a batch that has none.
 - Only one step acknowledges a batch, and only the bank's route takes it, with the reference and the
   total that it read from the request. It succeeds exactly when a batch has both, and has been sent
-  or is known to be at the bank. It changes no other batch, and a refusal changes none.
+  or is known to be at the bank, and isn't canceled. It changes no other batch, and a refusal changes
+  none.
 
 These proofs take the libraries' word for the store, the queue, sign-in, HTTP and JSON. They don't
 show that a batch saved by an earlier release has its job.
 
 Checked at run time, where a change that fails the check saves nothing:
 - Only an admin changes a duty.
-- A batch that changes has at most one job, so a second job could never count a send.
+- A batch that changes has at most one job, so a second job could never count a send. A canceled one
+  has none, so no try is under way.
 - A job doesn't end while its batch is `sealed`, unless that needs an operator.
 
 Only tested:
@@ -142,6 +152,8 @@ Only tested:
   with SIGTERM, kills, power cuts, disk faults, lost replies, a stalled network and a late bank. It
   holds only if the bank answers truthfully and keeps within `BANK_SETTLE_TIME`, and the queue runs
   each job, one try at a time.
+- That the bank never has or gets a batch that's canceled, on the same terms. Cancels are tried in
+  the midst of sends, retries and stops.
 - That the saves are on disk before the bank is called, and that the wait lasts its full time.
 - That each connection to the bank drops what it hasn't delivered when the service is killed.
 - That a try follows an operator's retry.

@@ -17,6 +17,15 @@ pub fn sign_as(state: State, tx: Tx, duty: Duty) -> Signature {
   Signature { by: tx.user_id, at: tx.now }
 }
 
+// The same, for a step that any duty allows.
+pub fn sign_with_any_duty(state: State, tx: Tx) -> Signature {
+  if not state.has_any_duty(tx.user_id) {
+    fail error.forbidden("This takes a duty.", code: "not_your_duty")
+  }
+
+  Signature { by: tx.user_id, at: tx.now }
+}
+
 // The team that the bank's keys belong to.
 pub const bank_team = "bank"
 

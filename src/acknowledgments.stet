@@ -22,14 +22,23 @@ fn acknowledge(caller: SignedIn<Text>, request: Request, receipt: Receipt) -> Re
     access.require_bank(tx, caller)
     batch = record(edit state, receipt, tx.now)
     http.json_of(200, Acknowledged { reference: receipt.reference, status: batch.status })
-  })
+  }) catch e {
+    // The bank says that it has paid what the team believes was stopped.
+    if e.client_code() == "canceled" {
+      Log.line("batch {receipt.reference} needs an operator: acknowledged after it was canceled")
+    }
+
+    fail e
+  }
 }
 
 fn record(edit state: State, receipt: Receipt, now: Moment) -> Batch {
-  // It takes exactly the receipts that have the reference and the total of a batch that was sent.
+  // It takes exactly the receipts that have the reference and the total of a batch that was sent,
+  // and not canceled.
   claim succeeds
     == ((old state).batches.row(receipt.reference) is some(named)
       and named.contents.total == receipt.total
+      and named.status is not :canceled
       and (named.sends() > 0 or named.status.step > Status.sealed.step))
   claim if succeeds {
     state.batches.row(receipt.reference)?.status == Status.acknowledged

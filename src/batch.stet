@@ -2,20 +2,24 @@
 import json { Json }
 import server/store
 import ./bank { Acceptance, Problem }
-import ./contents { Contents, Money }
+import ./contents { Contents, Label, Money }
 
+// `step` is how far along the way to being paid a batch is. A canceled one has left that way.
 pub table Status | step: Int {
   draft          | 1
   approved       | 2
   sealed         | 3
   transmitted    | 4
   acknowledged   | 5
+  canceled       | 0
 }
 
 pub Status is Json
 
 // Who took a step, and when. `by` is a member's id.
 pub data Signature is Json { by: Text, at: Moment }
+
+pub data Cancellation is Json { by: Text, at: Moment, reason: Label }
 
 // `sends` counts the times that the batch may have been sent. Each is counted before it starts.
 // `problem` is why the latest try failed.
@@ -35,12 +39,13 @@ pub type Batch {
   pub readonly acceptance: Acceptance? = none,
   pub readonly transmitted_at: Moment? = none,
   pub readonly acknowledged_at: Moment? = none,
+  pub readonly canceled: Cancellation? = none,
 }
-  // Every batch that has left draft was approved, and not by its drafter.
-  claim (@approved is none) == (@status is :draft)
+  // Every batch that has gone on from draft was approved, and not by its drafter.
+  claim @status is :canceled or (@approved is none) == (@status is :draft)
   claim if @approved is some(approval) { approval.by != @drafted.by }
   // The bank hears only of sealed batches, and none gets further without it.
-  claim if @transmission is not none { @status.step >= Status.sealed.step }
+  claim if @transmission is not none { @status.step >= Status.sealed.step or @status is :canceled }
   claim if @status.step > Status.sealed.step { @transmission is not none }
   // No other step acknowledges a batch.
   claim every method except [acknowledge] {
@@ -59,6 +64,9 @@ pub type Refusal =
   | not_sent
   | sent_meanwhile
   | wrong_total
+  | may_be_at_bank
+  | not_an_operator
+  | canceled
 
 pub fn Batch.draft(take contents: Contents, drafted: Signature) -> Batch {
   Batch { contents, drafted }
@@ -137,11 +145,32 @@ pub fn Batch.retry(edit self) {
   @set_problem(none)
 }
 
+// Stops the batch for good. Once it's sealed, only the bank's refusal shows that this is safe. A
+// send follows the bank's word that no earlier one arrived, and a retry clears the refusal.
+pub fn Batch.cancel(edit self, take cancellation: Cancellation, is_operator: Bool) {
+  spec is_refused = old @status is :sealed and (old @transmission)?.problem is some(:refused)
+  claim succeeds == (old @status is :draft | :approved or (is_refused and is_operator))
+
+  match @status {
+    :draft | :approved => {}
+    :sealed => {
+      if @transmission?.problem is not some(:refused) { fail Refusal.may_be_at_bank }
+      if not is_operator { fail Refusal.not_an_operator }
+    }
+    :transmitted | :acknowledged | :canceled => fail Refusal.wrong_status(@status)
+  }
+
+  @canceled = cancellation
+  @status = :canceled
+}
+
 // This does nothing if the batch is already known to be at the bank.
 pub fn Batch.mark_transmitted(edit self, take acceptance: Acceptance, now: Moment) {
-  claim succeeds == (old @transmission is not none and acceptance.total == old @contents.total)
+  spec has_begun = old @transmission is not none and old @status is not :canceled
+  claim succeeds == (has_begun and acceptance.total == old @contents.total)
   claim if succeeds { @status.step >= Status.transmitted.step }
 
+  if @status is :canceled { fail Refusal.canceled }
   if @transmission is none { fail Refusal.not_sent }
   if acceptance.total != @contents.total { fail Refusal.wrong_total }
   if @status is not :sealed { return }
@@ -161,9 +190,11 @@ fn Batch.end_transmission(edit self, now: Moment) {
 // It then also shows that the batch was transmitted. A repeat changes nothing.
 pub fn Batch.acknowledge(edit self, total: Money, now: Moment) {
   spec may_be_at_bank = (old @status).step > Status.sealed.step or (old self).sends() > 0
-  claim succeeds == (may_be_at_bank and total == old @contents.total)
+  claim succeeds
+    == (may_be_at_bank and old @status is not :canceled and total == old @contents.total)
   claim if succeeds { @status is :acknowledged } else { identical(self, old self) }
 
+  if @status is :canceled { fail Refusal.canceled }
   if @status.step <= Status.sealed.step and @sends() == 0 { fail Refusal.not_sent }
   if total != @contents.total { fail Refusal.wrong_total }
   if @status is :acknowledged { return }

@@ -4,7 +4,7 @@ import json { Json }
 import server/http { Accepted, Created, Reply, Request, Response, SignedIn }
 import server/verbs { Verbs }
 import ./access
-import ./batch { Batch }
+import ./batch { Batch, Cancellation }
 import ./contents { Contents }
 import ./legible { NewPayments, NewTitle }
 import ./replies { summary }
@@ -23,6 +23,7 @@ pub fn add_routes(edit router: http.Router<Text>) {
   router.write("POST /batches/:reference/approve", approve)
   router.write("POST /batches/:reference/seal", seal)
   router.write("POST /batches/:reference/retry", retry)
+  router.write("POST /batches/:reference/cancel", cancel)
 }
 
 data Draft is Json { title: NewTitle, payments: NewPayments }
@@ -81,5 +82,16 @@ fn retry(caller: SignedIn<Text>, request: Request, reference: Str) -> Response {
     batch = state.step(reference, batch => batch.retry())
     transmit.hasten(edit state, edit tx, reference)
     Accepted(summary(reference, batch)).respond()
+  })
+}
+
+data Grounds is Json { reason: NewTitle }
+
+fn cancel(caller: SignedIn<Text>, request: Request, reference: Str, given: Grounds) -> Response {
+  database.write(request, caller, (state, tx) => {
+    signature = access.sign_with_any_duty(state, tx)
+    cancellation = Cancellation { by: signature.by, at: signature.at, reason: given.reason }
+    is_operator = state.has_duty(signature.by, :operator)
+    replies.show(reference, state.step(reference, batch => batch.cancel(cancellation, is_operator)))
   })
 }

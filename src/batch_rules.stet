@@ -9,6 +9,9 @@ import ./transmit
 pub table Rule         | title: Literal {
   never_removed        | "a batch is never removed"
   moves_forward        | "a batch starts as a draft and only moves forward"
+  cancel_is_final      | "a canceled batch never changes"
+  safely_canceled      | "a batch is canceled only unsealed or refused, and keeps its record"
+  truly_canceled       | "a batch is canceled in person, by someone who may"
   contents_fixed       | "only a draft changes, and only by its drafter"
   numbered             | "each change to a draft raises its revision"
   truly_signed         | "a clerk drafts and an approver approves, in person"
@@ -36,9 +39,28 @@ pub fn Change.keeps(self, rule: Rule) -> Bool {
   match rule {
     :never_removed => true
     :moves_forward => {
+      if batch.status is :canceled { return earlier.status.step <= Status.sealed.step }
+      if earlier.status is :canceled { return false }
+
       // An early acknowledgment takes two steps in one change.
       is_early = earlier.status is :sealed and earlier.sends() > 0 and batch.status is :acknowledged
       is_early or 0 <= batch.status.step - earlier.status.step <= 1
+    }
+    :cancel_is_final => earlier.status is not :canceled or batch == earlier
+    // The other rules keep its contents, its seal and its times.
+    :safely_canceled => {
+      if not cancels(earlier, batch) { return true }
+      is_refused = earlier.status is :sealed and earlier.transmission?.problem is some(:refused)
+      (earlier.status is :draft | :approved or is_refused)
+        and batch.approved == earlier.approved
+        and batch.transmission == earlier.transmission
+    }
+    :truly_canceled => {
+      if not cancels(earlier, batch) { return batch.canceled == earlier.canceled }
+      signed = batch.canceled else return false
+      may_cancel =
+        @before.has_any_duty(@tx.user_id) and (earlier.status is not :sealed or @is_by(:operator))
+      signed.by == @tx.user_id and signed.at == @tx.now and may_cancel
     }
     :contents_fixed => {
       is_revision = batch.status is :draft and @tx.user_id == earlier.drafted.by
@@ -92,6 +114,7 @@ pub fn Change.keeps(self, rule: Rule) -> Bool {
 fn Change.may_add(self, rule: Rule, batch: Batch) -> Bool {
   match rule {
     :moves_forward => batch.status is :draft
+    :truly_canceled => batch.canceled is none
     :truly_signed => batch.drafted.by == @tx.user_id and @is_by(:clerk)
     :truly_sealed => batch.sealed is none
     :on_banks_word => batch.acceptance is none
@@ -105,4 +128,8 @@ fn Change.is_by(self, duty: Duty) -> Bool { @before.has_duty(@tx.user_id, duty) 
 // Whether a change took a batch to this status, or past it.
 fn reaches(status: Status, earlier: Batch, batch: Batch) -> Bool {
   earlier.status.step < status.step <= batch.status.step
+}
+
+fn cancels(earlier: Batch, batch: Batch) -> Bool {
+  earlier.status is not :canceled and batch.status is :canceled
 }

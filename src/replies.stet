@@ -2,7 +2,7 @@
 import error
 import json { Json }
 import server/http
-import ./batch { Batch, Refusal, Signature, Status, Transmission }
+import ./batch { Batch, Cancellation, Refusal, Signature, Status, Transmission }
 import ./contents { Money }
 
 pub data Summary is Json {
@@ -18,6 +18,7 @@ pub data Summary is Json {
   transmission: Transmission?,
   transmitted_at: Moment?,
   acknowledged_at: Moment?,
+  canceled: Cancellation?,
 }
 
 pub fn summary(reference: Str, batch: Batch) -> Summary {
@@ -34,6 +35,7 @@ pub fn summary(reference: Str, batch: Batch) -> Summary {
     transmission: batch.transmission,
     transmitted_at: batch.transmitted_at,
     acknowledged_at: batch.acknowledged_at,
+    canceled: batch.canceled,
   }
 }
 
@@ -51,5 +53,9 @@ pub fn refused(refusal: Refusal) -> error.Error {
     :not_sent => error.conflict("The batch hasn't been sent to the bank.", code: "not_sent")
     :sent_meanwhile => error.conflict("The batch was sent meanwhile.", code: "sent_meanwhile")
     :wrong_total => error.conflict("That isn't the batch's total.", code: "wrong_total")
+    :may_be_at_bank => error.conflict("The bank may have the batch.", code: "may_be_at_bank")
+    :not_an_operator =>
+      error.forbidden("Only an operator cancels a sealed batch.", code: "not_your_duty")
+    :canceled => error.conflict("The batch was canceled.", code: "canceled")
   }
 }

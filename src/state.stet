@@ -37,6 +37,10 @@ pub fn State.has_duty(self, member_id: Str, duty: Duty) -> Bool {
   @duties.get(member_id) is some(duties) and duties.has(duty)
 }
 
+pub fn State.has_any_duty(self, member_id: Str) -> Bool {
+  @duties.get(member_id) is some(duties) and not duties.is_empty()
+}
+
 // Takes one step in a batch's life, and returns the batch as it then is.
 pub fn State.step(edit self, reference: Str, step: fn(edit Batch) fails Refusal) -> Batch {
   earlier = @batches.get(reference)
@@ -82,10 +86,11 @@ pub State is saved_state.Stored {
     proved require kept_batch_rules
 
     // `schedule` claims that it adds no second job. If there were one, this would stop its send.
-    one_job = batches.all_changes(
-      before.batches,
-      (reference, _, _) => transmit.job_count(tx, reference) <= 1,
-    )
-    tx.guard_rule("a batch never has two jobs", one_job)
+    // It would also stop a cancel while a try could be under way.
+    one_job = batches.all_changes(before.batches, (reference, _, now) => {
+      transmit.job_count(tx, reference) <= if now?.status is some(:canceled) { 0 } else { 1 }
+    })
+
+    tx.guard_rule("a batch never has two jobs, nor a canceled one any", one_job)
   }
 }

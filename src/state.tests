@@ -2,7 +2,7 @@
 // notice if a rule were weakened or removed.
 import server/jobs
 import ./bank { Problem }
-import ./batch { Signature }
+import ./batch { Cancellation, Signature }
 import ./contents { Contents, Money, Payment }
 import ./test_bank
 
@@ -40,13 +40,14 @@ fn sealed(signature: Signature = signed("ann"), cents: Int = 100) -> Batch {
   batch
 }
 
-// Ann is a clerk, Bo an approver, Di both, and Cy an operator.
+// Ann is a clerk, Bo an approver, Di both, Cy an operator, and Ed has no duty.
 fn staffed() -> State {
   var state = State {}
   state.duties.put("ann", [:clerk])
   state.duties.put("bo", [:approver])
   state.duties.put("cy", [:operator])
   state.duties.put("di", [:clerk, :approver])
+  state.duties.put("ed", [])
   state
 }
 
@@ -239,7 +240,61 @@ test "only an operator resumes a stuck batch" {
   expect may_change(bank_key, stuck, acknowledged(stuck))
 }
 
-test "a batch never has two jobs" {
+fn canceled(take batch: Batch, by: Str = "cy", at: Moment = Moment.epoch()) -> Batch {
+  batch.cancel(Cancellation { by, at, reason: "Wrong month" }, is_operator: true) catch _ {
+    panic("a batch that is unsealed or refused can be canceled")
+  }
+
+  batch
+}
+
+test "a canceled batch never changes" {
+  for now in [draft(), approved(), sealed(), sent(1), transmitted()] {
+    expect broken_by("cy", canceled(draft()), now)
+      == "a batch starts as a draft and only moves forward"
+  }
+
+  for now in [canceled(draft(), "ann"), canceled(revised(5)), canceled(approved())] {
+    expect broken_by("ann", canceled(draft()), now) == "a canceled batch never changes"
+  }
+}
+
+test "a batch is canceled only unsealed or refused, and keeps its record" {
+  rule = "a batch is canceled only unsealed or refused, and keeps its record"
+  refused = failed_with(:refused)
+  for was in [draft(), approved(), refused] {
+    expect broken_by("cy", was, canceled(was), job_count: 0) is none
+  }
+
+  for was in [sealed(), sent(0), sent(1), failed_with(:no_answer), failed_with(:total_differs)] {
+    expect broken_by("cy", was, canceled(refused)) == rule
+  }
+
+  expect broken_by("cy", sealed(), canceled(approved())) == rule
+  expect broken_by("cy", refused, canceled(approved())) == rule
+  expect broken_by("bo", draft(), canceled(approved(), "bo")) == rule
+  expect broken_by("cy", transmitted(), canceled(refused))
+    == "a batch starts as a draft and only moves forward"
+}
+
+test "a batch is canceled in person, by someone who may" {
+  rule = "a batch is canceled in person, by someone who may"
+  for user_id in ["ann", "bo", "cy"] {
+    expect broken_by(user_id, approved(), canceled(approved(), user_id), job_count: 0) is none
+  }
+
+  for user_id in ["", "ed", bank_key] {
+    expect broken_by(user_id, draft(), canceled(draft(), user_id)) == rule
+  }
+
+  expect broken_by("ann", draft(), canceled(draft(), "bo")) == rule
+  expect broken_by("cy", draft(), canceled(draft(), at: another_time)) == rule
+  expect broken_by("di", failed_with(:refused), canceled(failed_with(:refused), "di")) == rule
+}
+
+test "a batch never has two jobs, nor a canceled one any" {
+  rule = "a batch never has two jobs, nor a canceled one any"
   expect may_change("", sent(0), sent(1))
-  expect broken_by("", sent(0), sent(1), job_count: 2) == "a batch never has two jobs"
+  expect broken_by("", sent(0), sent(1), job_count: 2) == rule
+  expect broken_by("cy", approved(), canceled(approved()), job_count: 1) == rule
 }

@@ -68,6 +68,10 @@ fn try_service(url: Url, bank_url: Url) {
     field(bank_caller.post("/acknowledgments", :json(receipt)), "status") == "acknowledged",
     "it's acknowledged",
   )
+
+  unwanted = field(clerk.post("/batches", :json(batch)), "reference")
+  canceled = operator.post("/batches/{unwanted}/cancel", :json(`{"reason":"A duplicate"}`))
+  check(field(canceled, "status") == "canceled", "a copy of it is canceled")
   check(exec.stop(running, :term, 20s) is :exited(0), "it stops cleanly")
 }
 
