@@ -30,10 +30,16 @@ pub fn restart_after(stop: Stop) {
   start([])
 }
 
-pub fn log_in(name: Str) -> TestClient {
-  as_user(name)
-    .with_login(anonymous().post("/login", "name={name}&password={name}+password", :form))
+// This adds an admin, unless the name has been used before.
+pub fn restart_with_admin(name: Str) {
+  start(["ADMIN_NAME={name}", "ADMIN_PASSWORD={name} password"])
 }
+
+pub fn send_login(name: Str) -> Reply {
+  anonymous().post("/login", "name={name}&password={name}+password", :form)
+}
+
+pub fn log_in(name: Str) -> TestClient { as_user(name).with_login(send_login(name)) }
 
 pub fn admin() -> TestClient { log_in("boss") }
 

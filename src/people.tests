@@ -1,7 +1,11 @@
-import server/scenarios { anonymous, as_user }
-import ./office { add_person, admin, hire, log_in, march, with_server }
+import server/scenarios { Peers, anonymous, as_user, wait }
+import ./office {
+  add_person, admin, bank_caller, hire, hire_team, log_in, march, restart_with_admin, send_login,
+  send_receipt, with_server,
+}
+import ./test_bank { TestBank }
 
-with scenarios
+with scenarios, Peers = TestBank {}
 
 test "only an admin manages the team" {
   with_server(() => {
@@ -13,8 +17,8 @@ test "only an admin manages the team" {
     expect ann.delete("/people/{id}").status() == 403
 
     team = admin().get("/people")
-    expect team.int_at("people.size") == 1 and team.text_at("people.0.name") == "ann"
-    expect team.json_at("people.0.duties") == `["clerk","approver","operator"]`
+    expect team.int_at("people.size") == 2 and team.text_at("people.1.name") == "ann"
+    expect team.json_at("people.1.duties") == `["clerk","approver","operator"]`
   })
 }
 
@@ -34,7 +38,7 @@ test "an admin has no duties, and can't take any" {
   with_server(() => {
     id = anonymous().post("/login", "name=boss&password=boss+password", :form).text_at("id")
     expect admin().put("/people/{id}/duties", `{"duties":["clerk"]}`).status() == 404
-    expect admin().delete("/people/{id}").status() == 404
+    expect admin().delete("/people/{id}").status() == 403
     expect admin().post("/batches", march).status() == 403
   })
 }
@@ -46,7 +50,7 @@ test "someone who is dismissed is shut out" {
     expect admin().delete("/people/{id}").status() == 204
     expect ann.post("/batches", march).status() == 401
     expect anonymous().post("/login", "name=ann&password=ann+password", :form).status() == 403
-    expect admin().get("/people").json_at("people.0.is_dismissed") == "true"
+    expect admin().get("/people").json_at("people.1.is_dismissed") == "true"
   })
 }
 
@@ -57,5 +61,34 @@ test "once a password is changed, the one that the admin chose no longer works" 
     expect as_user("ann").with_login(changed).post("/batches", march).status() == 201
     expect ann.post("/batches", march).status() == 401
     expect anonymous().post("/login", "name=ann&password=ann+password", :form).status() == 401
+  })
+}
+
+test "a new admin dismisses the old one for good, and the bank's key still works" {
+  with_server(() => {
+    (team, bank, boss) = (hire_team(), bank_caller(), admin())
+    reference = team.sealed()
+    wait(1s)
+    restart_with_admin("chief")
+    chief = log_in("chief")
+    listed = chief.get("/people")
+    rows = List.filled_by(listed.int_at("people.size"), i => {
+      "{listed.text_at("people.{i}.name")} {listed.json_at("people.{i}.is_admin")}"
+    })
+
+    expect rows == ["boss true", "ann false", "bo false", "cy false", "chief true"]
+    (boss_id, chief_id) = (listed.text_at("people.0.id"), listed.text_at("people.4.id"))
+    for client in [boss, chief] { expect client.delete("/people/{chief_id}").status() == 403 }
+    expect chief.delete("/people/nobody").status() == 404
+    expect chief.delete("/people/{boss_id}").status() == 204
+    expect boss.get("/people").status() == 401 and send_login("boss").status() == 403
+
+    restart_with_admin("boss")
+    expect boss.get("/people").status() == 401 and send_login("boss").status() == 403
+    expect send_receipt(bank, reference).status() == 200
+
+    key_id = chief.get("/bank-keys").text_at("keys.0.id")
+    expect chief.delete("/bank-keys/{key_id}").status() == 204
+    expect send_receipt(bank, reference).status() == 401
   })
 }
