@@ -13,8 +13,7 @@
 - **Is the admin trusted?** We say yes. They choose each person's first password, and could make two
   accounts for one person, who could then approve their own batch. With a bank key, they could also
   acknowledge a batch that the bank refused.
-- **How does an admin leave, or someone get a lost password back?** Neither has a route. A new
-  `ADMIN_NAME` adds an admin, but the old one keeps their access, and isn't listed.
+- **How does someone get a lost password back?** There's no route for it.
 - **Does an approval outlast its approver's dismissal?** We say yes. The batch can still be sealed.
 - **What should follow a restore from a backup?** The bank knows a batch only by its reference and
   total. If one that was paid comes back as a draft, and is revised to the same total, it counts as
@@ -55,8 +54,10 @@
 - Each revision raises a draft's `revision`, and approving any other gets 409 `stale_revision`.
 - Someone may have several duties, or none. Everyone who is signed in, but for the bank, may read
   every batch. An admin has no duties, and can't be given any.
+- An admin gets 403 for dismissing themselves or a later admin, so the latest always remains. Those
+  who were saved before admins could be dismissed count as added together.
 - A person's keys end when they change their password or are dismissed. A dismissal is final. The
-  bank's keys last until an admin revokes them.
+  bank's keys last until an admin revokes them, even if the one who made them is dismissed.
 - A batch stays `sealed` until the bank says that it has it, and `transmission.problem` says why the
   last try failed. After `no_answer`, `unclear_answer` or `not_authorized`, the service tries again
   by itself, with waits that grow to ten minutes. After `refused` or `total_differs`, it waits for an

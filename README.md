@@ -20,7 +20,7 @@ This builds the service and a fake bank, and starts both:
 |-|-|
 | `BANK_URL`, `BANK_TOKEN` | The bank's address, and the bearer token for it. Both are required |
 | `BANK_SETTLE_TIME` | The longest that the bank, with any proxy on the way, may take to act on a request. `1m` by default |
-| `ADMIN_NAME`, `ADMIN_PASSWORD` | An admin to add at the start |
+| `ADMIN_NAME`, `ADMIN_PASSWORD` | An admin to add at the start, unless that name has been used before |
 | `HOST`, `PORT`, `HOSTS` | Where to listen (127.0.0.1:8080), and the host names to answer to |
 | `DATA` | The folder for its data. `data` by default |
 
@@ -52,6 +52,17 @@ in the middle of a send. It doesn't acknowledge by itself, so the last call here
 
 An earlier release may not open this one's data, so keep a backup if you may go back to it.
 
+## Handing over to a new admin
+
+1. Restart with a new `ADMIN_NAME`, which nobody has ever had here, and its `ADMIN_PASSWORD`.
+2. As the new admin, find the old one in `GET /people`, and dismiss them with `DELETE /people/:id`.
+   That ends their sessions, and they stay out even after a restart with their name.
+3. Replace the bank's keys, which keep working, and which the old admin may have kept. Make one with
+   `POST /bank-keys` and give it to the bank. Then revoke each older one in `GET /bank-keys`, with
+   `DELETE /bank-keys/:id`.
+4. Go through `GET /people`, and dismiss any account that you don't know. The old admin chose
+   everyone's first password, so have those changed. If they knew `BANK_TOKEN`, replace that too.
+
 ## Routes
 
 Send a login's token or an API key as a bearer token. A person's key works on the routes under
@@ -73,8 +84,8 @@ Send a login's token or an API key as a bearer token. A person's key works on th
 | `POST /logout`, `POST /password` | team | The second takes `{password, new_password}` |
 | `GET`, `POST /keys`, `DELETE /keys/:id` | team | One's own keys. A new one takes `{label, password}` |
 | `GET`, `POST /bank-keys`, `DELETE /bank-keys/:id` | admin | The same, for the bank's keys |
-| `GET`, `POST /people` | admin | A new person is `{name, password, duties}` |
-| `PUT /people/:id/duties`, `DELETE /people/:id` | admin | Sets `{duties}`, or dismisses them |
+| `GET`, `POST /people` | admin | Lists everyone, with `is_admin`, or adds `{name, password, duties}` |
+| `PUT /people/:id/duties`, `DELETE /people/:id` | admin | Sets `{duties}`, or dismisses a person or an earlier admin |
 | `GET /healthz` | anyone | Says whether the service is ready |
 
 Cancel a refused batch before you draft a copy of it. The service doesn't know that they're alike,
@@ -162,4 +173,5 @@ Only tested:
 - That the routes save the payments that they're sent, accept what they should, and give the right
   refusals. src/lifecycle.tests compares them with a plain model, over generated steps and stops.
 - Signing in, keys, who may retry a batch that isn't stuck, and which texts a draft may have.
+- That everyone who can sign in is listed, and that only a later admin dismisses an admin.
 - The lists, the sheet, and that an approver is shown the payments of the revision that they name.

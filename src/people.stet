@@ -5,7 +5,7 @@ import server/http { Created, Reply, Request, Response, Staff }
 import server/members
 import server/verbs { Verbs }
 import ./duty { Duty }
-import ./state { database }
+import ./state { admin_role, database }
 
 pub fn add_routes(edit router: http.Router<Text>) {
   router.read("GET /people", list)
@@ -14,15 +14,33 @@ pub fn add_routes(edit router: http.Router<Text>) {
   router.write("DELETE /people/:id", dismiss)
 }
 
-data Person is Json { id: Text, name: Text, duties: List<Duty>, is_dismissed: Bool = false }
+// Adds the admin whom the settings name, unless that name has been used before. Each admin gets a
+// higher role than all before them, and so can dismiss just those.
+pub fn add_admin_from_settings() {
+  highest_role = database.members().list().items.map(member => member.role).max() else 0
+  role = max(highest_role + 1, admin_role)
+  members.add_admin_from_env("ADMIN_NAME", "ADMIN_PASSWORD", database, role)
+}
+
+data Person is Json {
+  id: Text,
+  name: Text,
+  duties: List<Duty>,
+  is_admin: Bool = false,
+  is_dismissed: Bool = false,
+}
+
 data People is Json { people: List<Person> }
 
 fn list(_: Staff<Text>, request: Request) -> People {
   everyone = database.members().list().items
   database.read(request, state => {
-    people = everyone.filter_map(member => {
-      duties = try state.duties.get(member.id)
-      Person { id: member.id, name: member.name, duties, is_dismissed: member.disabled }
+    people = everyone.map(member => Person {
+      id: member.id,
+      name: member.name,
+      duties: state.duties.get(member.id) else [],
+      is_admin: member.role >= admin_role,
+      is_dismissed: member.disabled,
     })
 
     People { people }
@@ -55,9 +73,10 @@ fn set_duties(admin: Staff<Text>, request: Request, id: Str, wanted: Duties) -> 
 }
 
 // The account is disabled and not removed, since batches name who drafted and approved them.
+// `as_staff` refuses with 403 unless the caller's role is the higher.
 fn dismiss(admin: Staff<Text>, request: Request, id: Str) -> Response {
-  database.write(request, admin, (state, tx) => {
-    if not state.duties.has(id) { fail error.not_found() }
+  database.write(request, admin, (_, tx) => {
+    if tx.members.get(id) is none { fail error.not_found() }
     members.disable(edit tx, id, members.as_staff(admin), database)
     http.empty(204)
   })

@@ -31,6 +31,7 @@ pub RetryIndexes is store.Indexes<Text, Moment> {
   fn add_keys(edit self, _reference: Text, time: Moment) { @due.add(time) }
 }
 
+// The lowest role that an admin has.
 pub const admin_role = 1
 
 pub fn State.has_duty(self, member_id: Str, duty: Duty) -> Bool {
