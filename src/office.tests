@@ -35,9 +35,11 @@ pub fn restart_with_admin(name: Str) {
   start(["ADMIN_NAME={name}", "ADMIN_PASSWORD={name} password"])
 }
 
-pub fn send_login(name: Str) -> Reply {
-  anonymous().post("/login", "name={name}&password={name}+password", :form)
+pub fn send_login_with(name: Str, password: Str) -> Reply {
+  anonymous().post("/login", json.object().put("name", name).put("password", password).finish())
 }
+
+pub fn send_login(name: Str) -> Reply { send_login_with(name, "{name} password") }
 
 pub fn log_in(name: Str) -> TestClient { as_user(name).with_login(send_login(name)) }
 
@@ -53,6 +55,10 @@ pub fn add_person(name: Str, duties: [Text]) -> Text {
 pub fn hire(name: Str, duties: [Text]) -> TestClient {
   _ = add_person(name, duties)
   log_in(name)
+}
+
+pub fn send_password(client: TestClient, id: Str, password: Str = "a fresh password") -> Reply {
+  client.put("/people/{id}/password", json.object().put("password", password).finish())
 }
 
 // Has someone make a key, and returns a client that signs in with it.

@@ -1,7 +1,8 @@
+import tasks
 import server/scenarios { Peers, anonymous, as_user, wait }
 import ./office {
-  add_person, admin, bank_caller, hire, hire_team, log_in, march, restart_with_admin, send_login,
-  send_receipt, with_server,
+  add_person, admin, bank_caller, hire, hire_team, key_for, log_in, march, restart_with_admin,
+  send_login, send_login_with, send_password, send_receipt, with_server,
 }
 import ./test_bank { TestBank }
 
@@ -90,5 +91,60 @@ test "a new admin dismisses the old one for good, and the bank's key still works
     key_id = chief.get("/bank-keys").text_at("keys.0.id")
     expect chief.delete("/bank-keys/{key_id}").status() == 204
     expect send_receipt(bank, reference).status() == 401
+  })
+}
+
+test "an admin sets a lost password, and its owner carries on with their drafts" {
+  with_server(() => {
+    id = add_person("ann", ["clerk"])
+    (session, key, bo) = (log_in("ann"), key_for("ann"), hire("bo", ["approver"]))
+    reference = session.post("/batches", march).text_at("reference")
+    expect send_password(admin(), id).status() == 204
+    for client in [session, key] { expect client.get("/batches").status() == 401 }
+    expect send_login("ann").status() == 401
+
+    login = send_login_with("ann", "a fresh password")
+    expect login.text_at("id") == id
+    expect as_user("ann").with_login(login).put("/batches/{reference}", march).status() == 200
+    expect send_password(bo, id).status() == 403
+  })
+}
+
+test "a password is set only by the usual rules, and only for someone on the team" {
+  with_server(() => {
+    (id, leaver_id) = (add_person("ann", ["clerk"]), add_person("bo", []))
+    ann = log_in("ann")
+    for weak in ["short", "password", "a".repeat(4097)] {
+      expect send_password(admin(), id, weak).text_at("error") == "bad_password"
+    }
+
+    expect ann.get("/batches").status() == 200
+    expect admin().delete("/people/{leaver_id}").status() == 204
+    for other_id in ["nobody", leaver_id, send_login("boss").text_at("id")] {
+      expect send_password(admin(), other_id).status() == 404
+    }
+  })
+}
+
+test "a login or a new key that races the setting of a password doesn't outlast it" {
+  set_time_limit(5m)
+  with_server(() => {
+    id = add_person("ann", ["clerk"])
+    (ann, boss) = (log_in("ann"), admin())
+    (set, login, key) = simulate(
+      only: [],
+      () => tasks.all(
+        () => send_password(boss, id),
+        () => send_login("ann"),
+        () => ann.post("/keys", `{"label":"x","password":"ann password"}`),
+      ),
+    )
+
+    expect set.status() == 204
+    for (reply, field) in [(login, "token"), (key, "key")] {
+      if reply.status() >= 400 { continue }
+      client = as_user("thief").with_header("authorization", "Bearer {reply.text_at(field)}")
+      expect client.get("/batches").status() == 401
+    }
   })
 }
