@@ -13,7 +13,6 @@
 - **Is the admin trusted?** We say yes. They choose each person's first password, and could make two
   accounts for one person, who could then approve their own batch. With a bank key, they could also
   acknowledge a batch that the bank refused.
-- **How does someone get a lost password back?** There's no route for it.
 - **Does an approval outlast its approver's dismissal?** We say yes. The batch can still be sealed.
 - **What should follow a restore from a backup?** The bank knows a batch only by its reference and
   total. If one that was paid comes back as a draft, and is revised to the same total, it counts as
@@ -56,8 +55,11 @@
   every batch. An admin has no duties, and can't be given any.
 - An admin gets 403 for dismissing themselves or a later admin, so the latest always remains. Those
   who were saved before admins could be dismissed count as added together.
-- A person's keys end when they change their password or are dismissed. A dismissal is final. The
-  bank's keys last until an admin revokes them, even if the one who made them is dismissed.
+- Setting a password gets 404 for an unknown id, an admin or a dismissed person. Anyone else keeps
+  their id and duties.
+- A person's sessions and keys end when their password is changed or set, or they're dismissed. A
+  dismissal is final.
+- The bank's keys last until an admin revokes them, even if the one who made them is dismissed.
 - A batch stays `sealed` until the bank says that it has it, and `transmission.problem` says why the
   last try failed. After `no_answer`, `unclear_answer` or `not_authorized`, the service tries again
   by itself, with waits that grow to ten minutes. After `refused` or `total_differs`, it waits for an

@@ -60,8 +60,10 @@ An earlier release may not open this one's data, so keep a backup if you may go 
 3. Replace the bank's keys, which keep working, and which the old admin may have kept. Make one with
    `POST /bank-keys` and give it to the bank. Then revoke each older one in `GET /bank-keys`, with
    `DELETE /bank-keys/:id`.
-4. Go through `GET /people`, and dismiss any account that you don't know. The old admin chose
-   everyone's first password, so have those changed. If they knew `BANK_TOKEN`, replace that too.
+4. Go through `GET /people`, and dismiss any account that you don't know. The old admin could set
+   anyone's password, so set new ones. If they knew `BANK_TOKEN`, replace that too.
+
+An admin who has lost their password gets back in the same way, under a new name.
 
 ## Routes
 
@@ -86,6 +88,7 @@ Send a login's token or an API key as a bearer token. A person's key works on th
 | `GET`, `POST /bank-keys`, `DELETE /bank-keys/:id` | admin | The same, for the bank's keys |
 | `GET`, `POST /people` | admin | Lists everyone, with `is_admin`, or adds `{name, password, duties}` |
 | `PUT /people/:id/duties`, `DELETE /people/:id` | admin | Sets `{duties}`, or dismisses a person or an earlier admin |
+| `PUT /people/:id/password` | admin | Sets a person's `{password}`, and ends their sessions and keys |
 | `GET /healthz` | anyone | Says whether the service is ready |
 
 Cancel a refused batch before you draft a copy of it. The service doesn't know that they're alike,
@@ -172,6 +175,7 @@ Only tested:
   failed call counts as.
 - That the routes save the payments that they're sent, accept what they should, and give the right
   refusals. src/lifecycle.tests compares them with a plain model, over generated steps and stops.
-- Signing in, keys, who may retry a batch that isn't stuck, and which texts a draft may have.
+- Signing in, keys, setting a lost password, who may retry a batch that isn't stuck, and which texts
+  a draft or a reason may have.
 - That everyone who can sign in is listed, and that only a later admin dismisses an admin.
 - The lists, the sheet, and that an approver is shown the payments of the revision that they name.

@@ -9,7 +9,11 @@ import ./state { admin_role, database }
 
 pub fn add_routes(edit router: http.Router<Text>) {
   router.read("GET /people", list)
-  router.with(members.slow, group => group.write("POST /people", add))
+  router.with(members.slow, group => {
+    group.write("POST /people", add)
+    group.write("PUT /people/:id/password", set_password)
+  })
+
   router.write("PUT /people/:id/duties", set_duties)
   router.write("DELETE /people/:id", dismiss)
 }
@@ -68,6 +72,19 @@ fn set_duties(admin: Staff<Text>, request: Request, id: Str, wanted: Duties) -> 
   database.write(request, admin, (state, _) => {
     if not state.duties.has(id) { fail error.not_found() }
     state.duties.put(id, without_repeats(wanted.duties))
+    http.empty(204)
+  })
+}
+
+data NewPassword is Json { password: Text }
+
+// This ends the person's sessions and keys. An admin who loses a password hands over instead.
+fn set_password(admin: Staff<Text>, request: Request, id: Str, new: NewPassword) -> Response {
+  password = members.hash_password(new.password, database)
+  database.write(request, admin, (_, tx) => {
+    member = error.found(tx.members.get(id))
+    if member.role >= admin_role or member.disabled { fail error.not_found() }
+    members.set_password(edit tx, id, password, members.as_staff(admin), database)
     http.empty(204)
   })
 }
