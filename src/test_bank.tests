@@ -15,10 +15,18 @@ pub shared data TestBank {
   habit: Habit = :prompt,
   received: Int = 0,
   accepted: Map<Text, Order> = Map(),
+  accepted_at: Map<Text, MonotonicTime> = Map(),
   denies_until: MonotonicTime? = none,
+  // How much longer each reply takes than its habit says.
+  lag: Duration = 0s,
+  // When each call that's under way will be answered.
+  replies_due: List<MonotonicTime> = [],
+  most_calls_at_once: Int = 0,
 }
 
 pub fn TestBank.set_habit(edit self, habit: Habit) { @habit = habit }
+
+pub fn TestBank.set_lag(edit self, lag: Duration) { @lag = lag }
 
 pub fn TestBank.forget_everything(edit self) { self = TestBank {} }
 
@@ -39,6 +47,7 @@ fn TestBank.receive(edit self, order: Order) -> FakeResponse {
   if @habit is :loses { return hang_up }
   if @habit is :refuses { return FakeResponse { status: 422 } }
   @accepted[order.reference] = order
+  @accepted_at[order.reference] = Clock.monotonic()
   if @habit is :slow_to_file {
     @denies_until = Clock.monotonic() + 50s
     return hang_up
@@ -60,13 +69,20 @@ fn TestBank.look_up(self, reference: Str) -> FakeResponse {
 pub TestBank is Peers {
   fn respond(edit self, request: PeerRequest) -> FakeResponse {
     expect request.header("authorization") == "Bearer [REDACTED]"
-    match request.route {
+    var response = match request.route {
       ["POST", "batches"] => {
         @receive(json.try_decode<Order>(request.body) else panic("the bank can't read a batch"))
       }
       ["GET", "batches", reference] => @look_up(reference)
       else => panic("the bank has no such route")
     }
+
+    response.delay_ms += @lag.ms()
+    now = Clock.monotonic()
+    @replies_due.retain(time => time > now)
+    @replies_due.push(now + 1ms * response.delay_ms)
+    @most_calls_at_once = max(@most_calls_at_once, @replies_due.size)
+    response
   }
 }
 
