@@ -1,5 +1,5 @@
 // Many batches that are waiting out BANK_SETTLE_TIME at once.
-import server/scenarios { Peers, becomes_true, wait }
+import server/scenarios { Peers, becomes_true, kill, set_peer, start, wait }
 import ./office { Team, hire_team, send_retry, send_seal }
 import ./test_bank { TestBank }
 
@@ -46,4 +46,72 @@ test "a hundred resends wait together, and don't hold up a new batch" {
     expect references.any(reference => accepted_at(fresh) < accepted_at(reference))
     expect Peers.most_calls_at_once <= 8
   })
+}
+
+// Why the batches are waiting. After an outage, the queue has also seen many tries fail.
+type Cause = retry | restart | outage
+
+// Each batch begins its wait at the time that's returned for it, or later.
+fn start_waits(team: Team, references: [Text], cause: Cause) -> List<MonotonicTime> {
+  match cause {
+    :retry => retry_all(team, references)
+    :restart => {
+      set_peer("bank", :stall)
+      _ = retry_all(team, references)
+      kill()
+      set_peer("bank", :ok)
+      stopped_at = Clock.monotonic()
+      start([])
+      List.filled(references.size, stopped_at)
+    }
+    :outage => {
+      set_peer("bank", :down)
+      _ = retry_all(team, references)
+      wait(20s)
+      set_peer("bank", :ok)
+      retry_all(team, references)
+    }
+  }
+}
+
+// The bank takes `lag` over each call, so it needs `round` to answer one about every batch.
+fn check_backlog(count: Int, cause: Cause, lag: Duration) {
+  office.with_settings(["BANK_SETTLE_TIME=9m"], () => {
+    team = hire_team()
+    references = refused_batches(team, count)
+    Peers.set_lag(lag)
+    round = lag * count.ceil_div(8) + 5s
+    began_at = start_waits(team, references, cause)
+    wait(round)
+
+    // They're all waiting now, so a new batch takes only its own two calls.
+    fresh = team.sealed()
+    wait(lag * 2 + 1s)
+    expect team.status_of(fresh) == "transmitted" and Peers.accepted.size == 1
+
+    // Nor do they hold up each other. Each has two calls left.
+    wait(9m)
+    wait(round * 2)
+    expect Peers.accepted.size == count + 1 and Peers.received == count * 2 + 1
+    for i, reference in references { expect accepted_at(reference) >= began_at[i] + 9m }
+    expect Peers.most_calls_at_once <= 8
+  })
+}
+
+type Count = Int where 1 <= it <= 24
+type LagMs = Int where 0 <= it <= 19_000
+
+test "a batch that's waiting holds up no other, whatever it's waiting after" (
+  count: Count,
+  cause: Cause,
+  lag_ms: LagMs,
+) {
+  set_time_limit(5m)
+  check_backlog(count, cause, 1ms * lag_ms)
+}
+
+test "nor do 200 of them, even at a bank that's nearly too slow to answer" {
+  set_time_limit(5m)
+  (cause, lag) = each((Cause.outage, 10ms), (Cause.restart, 19s))
+  check_backlog(200, cause, lag)
 }
