@@ -21,9 +21,6 @@
 - **Should old batches leave memory?** None is ever removed. Once memory is full, a seal, a retry or
   even a revision that shrinks a draft can get 507, until the service is given more. With 1 GB,
   that begins after about 40 of the largest batches.
-- **May a backlog of resends hold up other batches?** We say yes, to go easy on a bank that has just
-  failed. At most eight tries run at once, and one that waits out `BANK_SETTLE_TIME` counts. At its
-  default, 30 resends take four minutes or more, and can hold up a new batch for three.
 
 ## What must always hold
 1. The bank never accepts a batch twice, whenever the service is stopped.
@@ -67,6 +64,9 @@
 - A retry by hand doesn't skip the question to the bank, or the wait after an earlier send. It gets
   409 unless the batch is `sealed`. If a try is under way, the next begins as soon as that fails,
   unless it ends in `refused` or `total_differs`.
+- Calls to the bank go in the order that they're ready, eight at a time, even while it's failing. So
+  a new batch waits behind other batches' calls, but not behind their wait for `BANK_SETTLE_TIME`.
+  With over 200 waiting there's less room for the rest, and with 208 there's none until one ends.
 - A batch is never sent if the bank has its reference with another total (`total_differs`).
 - A cancel by someone with no duty gets 403 `not_your_duty`, whatever the batch. Otherwise a
   transmitted, acknowledged or canceled batch gets 409 `wrong_status`, and a sealed one gets 409

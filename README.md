@@ -109,6 +109,9 @@ The service asks before every send. If it has sent the batch before, it also wai
 as an `idempotency-key` too, but the bank needn't drop repeats. Whatever hasn't left this machine
 when a send is cut off is dropped, even if the service is killed.
 
+The bank gets at most eight calls at once. A batch that's waiting holds up no other, with up to 200
+waiting.
+
 ## What's proved, and what's tested
 
 Proved, for every change that any route or job can make (src/batch_rules.stet, and the claims of
@@ -170,6 +173,7 @@ Only tested:
   the midst of sends, retries and stops.
 - That the saves are on disk before the bank is called, and that the wait lasts its full time.
 - That each connection to the bank drops what it hasn't delivered when the service is killed.
+- That waiting batches hold up no other, and that the bank gets at most eight calls at once.
 - That a try follows an operator's retry.
 - That a job holds its own batch's reference, the addresses of the bank's calls, and which problem a
   failed call counts as.

@@ -115,3 +115,22 @@ test "nor do 200 of them, even at a bank that's nearly too slow to answer" {
   (cause, lag) = each((Cause.outage, 10ms), (Cause.restart, 19s))
   check_backlog(200, cause, lag)
 }
+
+test "batches that fail while 200 wait don't leave a new one without a place" {
+  set_time_limit(5m)
+  office.with_settings(["BANK_SETTLE_TIME=2h"], () => {
+    team = hire_team()
+    _ = retry_all(team, refused_batches(team, 200))
+    wait(5s)
+    set_peer("bank", :stall)
+    failing = List.filled_by(30, _ => team.sealed())
+    wait(9m)
+    set_peer("bank", :ok)
+    _ = retry_all(team, failing)
+    wait(25s)  // for the calls that are still hanging
+
+    _ = team.sealed()
+    wait(1s)
+    expect Peers.accepted.size == 31
+  })
+}

@@ -3,12 +3,14 @@
 // A sealed batch has one job in the queue, which outlasts any stop and is tried until it's done.
 // Every try starts from the top, and relies only on what is on disk and what the bank says.
 import error
+import semaphore
 import tasks
 import server/jobs
 import server/rules
 import server/saved_state { Tx }
 import ./bank { Acceptance, Bank, Problem }
 import ./batch { Batch, Status }
+import ./contents { Contents, Money }
 import ./state { database, State }
 
 // Each job's value, and its owner, is a batch's reference.
@@ -52,14 +54,32 @@ fn follow_up(edit state: State, edit tx: Tx, reference: Str) {
   }
 }
 
+const max_calls_at_once = 8
+const max_waiting = 200
+
+// A try takes a turn to call the bank, or to handle its batch's payments, which can be megabytes
+// long. While it waits out the settle time it has neither a turn nor the payments.
+shared port Turns = semaphore.Semaphore
+
 // Transmits batches until the server stops. `settle_time` is the longest that the bank may take to
 // act on a request, once the service has stopped sending it.
 pub fn run(bank: Bank, settle_time: Duration) {
   claim before jobs.Queue.run(options: options) { options.give_up is :not_ever }
   claim before deliver(_, time, _) { time == settle_time }
 
-  options = jobs.Options { give_up: :not_ever, try_timeout: settle_time + 5m }
-  Queue {}.run(database, :one_peer, job => try_once(bank, settle_time, job.value), finish, options)
+  // Each call to the bank has a time limit. One on the try would count its time in line too, and
+  // behind a long line, no resend would ever finish.
+  options = jobs.Options {
+    give_up: :not_ever,
+    max_concurrent: max_waiting + max_calls_at_once,
+    try_timeout: forever,
+  }
+
+  // The pace isn't :one_peer, which may run fewer tries while some fail, and would count those that
+  // are only waiting.
+  with Turns = semaphore.Semaphore.new(max_calls_at_once) {
+    Queue {}.run(database, :exact, job => try_once(bank, settle_time, job.value), finish, options)
+  }
 }
 
 // How a batch's job ends. It's `overtaken` if an acknowledgment came before the try.
@@ -102,12 +122,12 @@ fn deliver(bank: Bank, settle_time: Duration, reference: Str) -> Outcome {
   claim before Bank.submit(_, sent, contents) {
     sent == reference
       and last Bank.look_up(_, reference, _) returned none
-      and any begin(_) returned saved { contents == saved.contents }
+      and any count_send(_, _) returned saved { contents == saved }
   }
 
   // If there was an earlier send, that word came after the bank had had time to act on it.
   claim before count_send(_, earlier_sends) {
-    any begin(_) returned saved { earlier_sends == saved.sends() }
+    any begin(_) returned saved { earlier_sends == saved.sends }
   }
 
   claim before count_send(_, earlier_sends) {
@@ -117,46 +137,64 @@ fn deliver(bank: Bank, settle_time: Duration, reference: Str) -> Outcome {
     }
   }
 
-  batch = begin(reference)
+  batch = in_turn(() => begin(reference))
   if batch.status is not :sealed { return :overtaken }
 
   // This asks before the first send too, since a backup may have been restored from before it.
-  total = batch.contents.total
-  if bank.look_up(reference, total) is some(word) { return :accepted(word) }
+  if in_turn(() => bank.look_up(reference, batch.total)) is some(word) { return :accepted(word) }
 
   // An earlier send may still be on its way, or in a queue at the bank. The wait starts afresh at
   // each try, and isn't worked out from a saved time, because the date can jump.
-  if batch.sends() > 0 {
+  if batch.sends > 0 {
     wait_for(settle_time)
-    if bank.look_up(reference, total) is some(word) { return :accepted(word) }
+    if in_turn(() => bank.look_up(reference, batch.total)) is some(word) { return :accepted(word) }
   }
 
-  count_send(reference, batch.sends())
-  :accepted(bank.submit(reference, batch.contents))
+  in_turn(() => {
+    contents = count_send(reference, batch.sends)
+    Outcome.accepted(bank.submit(reference, contents))
+  })
+}
+
+fn in_turn<R: Owned>(work: fn() -> R fails Problem | error.Error) -> R {
+  semaphore.with_permit(Turns, () => work()) catch tasks.CancelReason(_) {
+    fail error.other("the wait for a turn was cut short")
+  }
 }
 
 fn wait_for(time: Duration) {
   if tasks.sleep(time) is not :woke { fail error.other("the wait for the bank was cut short") }
 }
 
-// Saves that the batch's transmission has begun, and returns the batch.
-fn begin(reference: Str) -> Batch {
+// What a try knows of its batch until it sends it.
+data Progress { status: Status, total: Money, sends: Int }
+
+// Saves that the batch's transmission has begun.
+fn begin(reference: Str) -> Progress {
   claim if succeeds {
-    any saved_state.Database<State>.change<Batch>(_, _) returned saved { saved == result }
+    any saved_state.Database<State>.change<Progress>(_, _) returned saved { saved == result }
   }
 
   database.change(rules.no_caller(), (state, tx) => {
     claim if succeeds {
-      state.batches.row(reference) == result and result.transmission is not none
+      state.batches.row(reference) is some(batch)
+        and batch.transmission is not none
+        and result.status == batch.status
+        and result.total == batch.contents.total
+        and result.sends == batch.sends()
     }
 
     state.retries.remove(reference)  // This try is the one that was asked for.
-    state.step(reference, batch => batch.begin_transmission(tx.now))
+    begun = state.step(reference, batch => batch.begin_transmission(tx.now))
+    Progress { status: begun.status, total: begun.contents.total, sends: begun.sends() }
   })
 }
 
-fn count_send(reference: Str, earlier_sends: Int) {
-  claim if succeeds { saved_state.Database.change returned _ }
+// Saves that the batch is about to be sent, and returns what to send.
+fn count_send(reference: Str, earlier_sends: Int) -> Contents {
+  claim if succeeds {
+    any saved_state.Database<State>.change<Contents>(_, _) returned saved { saved == result }
+  }
 
   database.change(rules.no_caller(), (state, _) => {
     // So two tries can't both send on the strength of the same count.
@@ -166,9 +204,10 @@ fn count_send(reference: Str, earlier_sends: Int) {
         and earlier.sends() == earlier_sends
         and state.batches.row(reference) is some(batch)
         and batch.sends() == earlier_sends + 1
+        and result == batch.contents
     }
 
-    _ = state.step(reference, batch => batch.count_send(earlier_sends))
+    state.step(reference, batch => batch.count_send(earlier_sends)).contents
   })
 }
 
