@@ -142,6 +142,7 @@ Proved of single steps:
 - The route that approves does so only for the batch and the revision that the approver named.
 - The bank's two calls give an acceptance exactly when the response is a 2xx with that reference and
   total. The question gives "it doesn't have it" exactly at a 404 with `unknown_reference`.
+- A try ends as `refused` only if the bank answered that try's send with a 400, a 413 or a 422.
 - Only a batch's job calls the bank, from one function. It does so only after the change that saves
   the start of the transmission has succeeded. It sends the saved reference, total and payments, at
   most once in each try, after the change that counts the send, and only if the bank's latest answer
@@ -175,8 +176,8 @@ Only tested:
 - That each connection to the bank drops what it hasn't delivered when the service is killed.
 - That waiting batches hold up no other, and that the bank gets at most eight calls at once.
 - That a try follows an operator's retry.
-- That a job holds its own batch's reference, the addresses of the bank's calls, and which problem a
-  failed call counts as.
+- That a job holds its own batch's reference, the addresses of the bank's calls, and which of the
+  other problems a failed call counts as.
 - That the routes save the payments that they're sent, accept what they should, and give the right
   refusals. src/lifecycle.tests compares them with a plain model, over generated steps and stops.
 - Signing in, keys, setting a lost password, who may retry a batch that isn't stuck, and which texts

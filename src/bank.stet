@@ -58,12 +58,22 @@ spec fn bank_denied() -> Bool {
     and json.try_decode<Complaint>(body)?.error == "unknown_reference"
 }
 
+// Whether the latest call was answered with a refusal.
+spec fn bank_refused() -> Bool {
+  last web.Client.send returned :response(response) and response.status is 400 | 413 | 422
+}
+
 // Returns none if the bank hasn't accepted this batch. It fails unless the bank says so either way.
 pub fn Bank.look_up(self, reference: Str, total: Money) -> Acceptance? {
   claim (succeeds and result is not none) == bank_confirmed(reference, total)
   claim (succeeds and result is none) == bank_denied()
   claim if succeeds and result is some(word) {
     word.reference == reference and word.total == total and bank_confirmed(reference, total)
+  }
+
+  // A question is never refused. The one lasting problem that it finds is in a receipt.
+  claim if fails Problem(problem) and problem.needs_a_person {
+    problem is :total_differs and last web.Client.send returned :response(_)
   }
 
   claim before web.Client.send(_, _, request) { request.method == "GET" }
@@ -82,6 +92,9 @@ pub fn Bank.submit(self, reference: Str, contents: Contents) -> Acceptance {
       and result.total == contents.total
       and bank_confirmed(reference, contents.total)
   }
+
+  // A refusal lets the batch be canceled, so no other failure may pass for one.
+  claim (fails Problem.refused) == bank_refused()
 
   // It makes one request, which the client neither repeats nor follows to another address.
   claim web.Client.send.calls.size <= 1

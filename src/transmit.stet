@@ -94,6 +94,8 @@ fn try_once(bank: Bank, settle_time: Duration, reference: Str) -> Outcome {
       or any deliver(_, _, tried) returned outcome { tried == reference and outcome == result }
   }
 
+  claim if succeeds and result is :stuck(:refused) { deliver failed Problem.refused }
+
   deliver(bank, settle_time, reference) catch Problem(problem) {
     if problem.needs_a_person { return :stuck(problem) }
     note_problem(reference, problem)
@@ -112,6 +114,9 @@ fn deliver(bank: Bank, settle_time: Duration, reference: Str) -> Outcome {
       :stuck(_) => false
     }
   }
+
+  // It's refused only if its send was, which is what makes a refused batch safe to cancel.
+  claim if fails Problem.refused { Bank.submit failed Problem.refused }
 
   // The bank hears nothing until the start has been saved, and no batch until that send has.
   claim before Bank.look_up(_, asked, _) { begin(asked) returned _ }
