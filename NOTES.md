@@ -1,26 +1,10 @@
 # Notes
 
 ## Open questions
-- **What is the bank's real protocol?** SPEC.md gives none, so README.md describes one of our own.
-  Only src/bank.stet would have to change.
-- **How late can the bank act on a request?** A bank that says "unknown reference" may still be
-  working on an earlier send. We take it that this ends within `BANK_SETTLE_TIME`, a minute by
-  default. If the real bank can be slower and doesn't drop repeats, raise that, or it may pay twice.
-- **May an approved batch be edited before it's sealed?** We say no. It can't go back to draft, so
-  the edit would be paid without approval.
-- **May the bank acknowledge a batch that it refused?** We say yes, if the total is right. It has been
-  sent, and the bank's later word wins. It's then never sent again.
-- **Is the admin trusted?** We say yes. They choose each person's first password, and could make two
-  accounts for one person, who could then approve their own batch. With a bank key, they could also
-  acknowledge a batch that the bank refused.
-- **Does an approval outlast its approver's dismissal?** We say yes. The batch can still be sealed.
-- **What should follow a restore from a backup?** The bank knows a batch only by its reference and
-  total. If one that was paid comes back as a draft, and is revised to the same total, it counts as
-  transmitted though the bank has the earlier payments. An acknowledgment gets `not_sent` until the
-  batch has been sealed again. So compare with the bank's records after a restore.
-- **Should old batches leave memory?** None is ever removed. Once memory is full, a seal, a retry or
-  even a revision that shrinks a draft can get 507, until the service is given more. With 1 GB,
-  that begins after about 40 of the largest batches.
+- **Should a cancel ask the bank first, in case a backup has been restored?** We say no, since a
+  draft has to be cancelable while the bank is down. But a restore can bring a paid batch back as a
+  draft, approved or refused, and it could then be canceled though the bank has it. It also undoes
+  any cancel made since the backup. So rules 11 and 12 don't hold across a restore.
 
 ## What must always hold
 1. The bank never accepts a batch twice, whenever the service is stopped.
@@ -47,6 +31,8 @@
   it's a space, a joiner or a variation selector. Letters that look alike aren't told apart.
 - An account is 1 to 34 capital letters and digits, and its check digits aren't tested.
 - Two payments or batches that look alike are both paid.
+- An approved batch can't be edited, even before it's sealed. Cancel it, and draft another.
+- An approval outlasts its approver's dismissal, so the batch can still be sealed.
 - Each revision raises a draft's `revision`, and approving any other gets 409 `stale_revision`.
 - Someone may have several duties, or none. Everyone who is signed in, but for the bank, may read
   every batch. An admin has no duties, and can't be given any.
@@ -77,6 +63,21 @@
 - An acknowledgment gets 404 `unknown_reference`, 409 `canceled`, 409 `not_sent` or 409
   `wrong_total`, tested in that order. One of a canceled batch is logged as needing an operator. A
   repeat of a right one gets 200, and changes nothing.
+- The bank may acknowledge a batch that it refused, unless that has been canceled. Its later word
+  wins, and the batch is never sent again.
 - Lists are oldest first, 50 to a page unless `limit` says otherwise, and at most 200.
 - The sheet puts a ' before a cell that a spreadsheet would run or alter, such as `=1+1`, `0012`,
   `March 2027` or an amount of over 15 digits. It knows the months only in English.
+- The bank's protocol is our own, since SPEC.md gives none. For another, change src/bank.stet.
+- The bank has to act on a request within `BANK_SETTLE_TIME`. If it can be slower, raise that, or it
+  may pay a batch twice, or pay one that was canceled.
+- Admins are trusted. They can set anyone's password and sign in as them, or make two accounts for
+  one person, who could then approve their own batch. With a bank key, they could also acknowledge a
+  batch that the bank refused.
+- After a restore from a backup, compare with the bank's records. The bank knows a batch only by its
+  reference and total. If one that was paid comes back as a draft, and is revised to the same total,
+  it counts as transmitted though the bank has the earlier payments. An acknowledgment gets
+  `not_sent` until the batch has been sealed again.
+- No batch ever leaves memory, even a canceled one. Once memory is full, a seal, a retry, a cancel or
+  even a revision that shrinks a draft can get 507, until the service is given more. With 1 GB, that
+  begins after about 40 of the largest batches.
