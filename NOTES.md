@@ -9,8 +9,8 @@
 ## What must always hold
 1. The bank never accepts a batch twice, whenever the service is stopped.
 2. No byte about a batch reaches the bank until the start of its transmission is on disk.
-3. A batch only moves forward: draft, approved, sealed, transmitted, acknowledged. The one way out is
-   to be canceled.
+3. A batch only moves forward: draft, approved, sealed, transmitted, acknowledged. The one way out
+   is to be canceled.
 4. Nobody approves a batch that they drafted.
 5. What is paid is what was approved: an approval is of the revision that the approver read, and a
    batch's contents never change once it has left draft.
@@ -45,8 +45,8 @@
 - The bank's keys last until an admin revokes them, even if the one who made them is dismissed.
 - A batch stays `sealed` until the bank says that it has it, and `transmission.problem` says why the
   last try failed. After `no_answer`, `unclear_answer` or `not_authorized`, the service tries again
-  by itself, with waits that grow to ten minutes. After `refused` or `total_differs`, it waits for an
-  operator.
+  by itself, with waits that grow to ten minutes. After `refused` or `total_differs`, it waits for
+  an operator.
 - A retry by hand doesn't skip the question to the bank, or the wait after an earlier send. It gets
   409 unless the batch is `sealed`. If a try is under way, the next begins as soon as that fails,
   unless it ends in `refused` or `total_differs`.
@@ -78,6 +78,6 @@
   reference and total. If one that was paid comes back as a draft, and is revised to the same total,
   it counts as transmitted though the bank has the earlier payments. An acknowledgment gets
   `not_sent` until the batch has been sealed again.
-- No batch ever leaves memory, even a canceled one. Once memory is full, a seal, a retry, a cancel or
-  even a revision that shrinks a draft can get 507, until the service is given more. With 1 GB, that
-  begins after about 40 of the largest batches.
+- No batch ever leaves memory, even a canceled one. Once memory is full, a seal, a retry, a cancel
+  or even a revision that shrinks a draft can get 507, until the service is given more. With 1 GB,
+  that begins after about 40 of the largest batches.

@@ -3,8 +3,8 @@
 An HTTP service that takes batches of supplier payments through draft, approved, sealed,
 transmitted and acknowledged. A clerk drafts a batch, a second person approves it, and once a clerk
 has sealed it the service sends it to the bank. The service may be stopped at any moment: it resumes
-by asking the bank what it has. A batch that isn't wanted can be canceled for good, until it's sealed
-or once the bank has refused it. NOTES.md has the open questions and the finer rules.
+by asking the bank what it has. A batch that isn't wanted can be canceled for good, until it's
+sealed or once the bank has refused it. NOTES.md has the open questions and the finer rules.
 
 ## Running it
 
@@ -118,9 +118,9 @@ Proved, for every change that any route or job can make (src/batch_rules.stet, a
 `Batch` and `Contents`):
 - A batch starts as a draft, never moves back, and is never removed. It skips no step, except that
   an early acknowledgment takes a sealed batch that has been sent through transmitted at once.
-- It's canceled only as a draft, when approved, or when sealed with the problem `refused`. That takes
-  an account with a duty, and an operator's if it's sealed. It keeps its contents, signatures and
-  transmission, saves who canceled it and when, and never changes again.
+- It's canceled only as a draft, when approved, or when sealed with the problem `refused`. That
+  takes an account with a duty, and an operator's if it's sealed. It keeps its contents, signatures
+  and transmission, saves who canceled it and when, and never changes again.
 - It's drafted by a clerk's account, approved by a different account that is an approver's, and
   sealed by a clerk's account. None of those signatures ever changes.
 - The times at which it's sealed, transmitted and acknowledged are those of the changes that did so,
@@ -153,8 +153,8 @@ Proved of single steps:
   is told never to give one up. A job is added only for a batch that has none.
 - Only one step acknowledges a batch, and only the bank's route takes it, with the reference and the
   total that it read from the request. It succeeds exactly when a batch has both, and has been sent
-  or is known to be at the bank, and isn't canceled. It changes no other batch, and a refusal changes
-  none.
+  or is known to be at the bank, and isn't canceled. It changes no other batch, and a refusal
+  changes none.
 
 These proofs take the libraries' word for the store, the queue, sign-in, HTTP and JSON. They don't
 show that a batch saved by an earlier release has its job.
