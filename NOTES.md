@@ -1,10 +1,10 @@
 # Notes
 
 ## Open questions
-- **Should a cancel ask the bank first, in case a backup has been restored?** We say no, since a
-  draft has to be cancelable while the bank is down. But a restore can bring a paid batch back as a
-  draft, approved or refused, and it could then be canceled though the bank has it. It also undoes
-  any cancel made since the backup. So rules 11 and 12 don't hold across a restore.
+- **Should there be a way to correct an invoice once one of its payments is at the bank?** We say
+  no, since the rules give none. So a wrong total stands, as when a part payment leaves out
+  `invoice_total`, and a payment that comes back from the supplier's bank still counts. The rest can
+  then be paid only with no invoice, or under another number.
 
 ## What must always hold
 1. The bank never accepts a batch twice, whenever the service is stopped.
@@ -12,8 +12,8 @@
 3. A batch only moves forward: draft, approved, sealed, transmitted, acknowledged. The one way out
    is to be canceled.
 4. Nobody approves a batch that they drafted.
-5. What is paid is what was approved: an approval is of the revision that the approver read, and a
-   batch's contents never change once it has left draft.
+5. What is paid is what was approved, including each invoice number: an approval is of the revision
+   that the approver read, and a batch's contents never change once it has left draft.
 6. A batch's total is exactly the sum of its payments.
 7. An acknowledgment with an unknown reference or the wrong total is refused, and changes nothing.
 8. A batch is `transmitted` only on the bank's word, and `acknowledged` only by the bank's call.
@@ -22,6 +22,9 @@
 11. A canceled batch is never sent again, and never changes.
 12. No batch is canceled while the bank has it or could yet accept it, given a truthful bank that
     keeps within `BANK_SETTLE_TIME`.
+13. An invoice's payments, in all batches that aren't canceled, give one total and never add up to
+    more than it.
+14. A draft or a revision is refused for a clash only if it would break rule 13.
 
 ## Other rules
 - Amounts are in one currency, are over zero, and have at most two places. A draft whose total would
@@ -30,7 +33,15 @@
   be blank. A draft or a revision gets 400 for an invisible character, such as a soft hyphen, unless
   it's a space, a joiner or a variation selector. Letters that look alike aren't told apart.
 - An account is 1 to 34 capital letters and digits, and its check digits aren't tested.
-- Two payments or batches that look alike are both paid.
+- An `invoice` is 1 to 35 printable ASCII characters, with a letter or a digit. An `invoice_total`
+  has an amount's rules, and gets 400 with no `invoice` or under the payment's amount. For either,
+  null is the same as leaving it out.
+- A payment counts toward its invoice from when it's drafted, until a revision drops it or its batch
+  is canceled. So one in a refused batch counts, as `pending`.
+- `invoice_clash` comes after every other refusal of a draft or a revision. An invoice that has both
+  problems gets `other_total`. A revision isn't compared with the payments that it replaces, so it
+  may change a total that no other batch gives.
+- Two payments or batches that look alike are both paid, unless they name the same invoice.
 - An approved batch can't be edited, even before it's sealed. Cancel it, and draft another.
 - An approval outlasts its approver's dismissal, so the batch can still be sealed.
 - Each revision raises a draft's `revision`, and approving any other gets 409 `stale_revision`.
@@ -67,7 +78,8 @@
   wins, and the batch is never sent again.
 - Lists are oldest first, 50 to a page unless `limit` says otherwise, and at most 200.
 - The sheet puts a ' before a cell that a spreadsheet would run or alter, such as `=1+1`, `0012`,
-  `March 2027` or an amount of over 15 digits. It knows the months only in English.
+  `March 2027` or an amount of over 15 digits. It knows the months only in English. Its last
+  columns are `invoice` and `invoice_total`, which are empty for a payment with no invoice.
 - The bank's protocol is our own, since SPEC.md gives none. For another, change src/bank.stet.
 - The bank has to act on a request within `BANK_SETTLE_TIME`. If it can be slower, raise that, or it
   may pay a batch twice, or pay one that was canceled.
@@ -78,6 +90,10 @@
   reference and total. If one that was paid comes back as a draft, and is revised to the same total,
   it counts as transmitted though the bank has the earlier payments. An acknowledgment gets
   `not_sent` until the batch has been sealed again.
+- A cancel doesn't ask the bank, so rules 11 and 12 don't hold across a restore. It can bring a paid
+  batch back as a draft, approved or refused, which can then be canceled though the bank has it. It
+  undoes any cancel made since the backup. It also forgets the invoices of later drafts and
+  revisions, so those can be paid again.
 - No batch ever leaves memory, even a canceled one. Once memory is full, a seal, a retry, a cancel
   or even a revision that shrinks a draft can get 507, until the service is given more. With 1 GB,
   that begins after about 40 of the largest batches.
