@@ -2,7 +2,7 @@
 import json { Json }
 import web
 import server/store
-import ./contents { Contents, Money, Payment }
+import ./contents { Account, Amount, Contents, InvoiceNumber, Label, Memo, Money, Payment }
 
 // Why a call didn't settle anything. Unless it needs a person, another try may go better.
 pub table Problem | needs_a_person: Bool {
@@ -16,7 +16,32 @@ pub table Problem | needs_a_person: Bool {
 pub Problem is Json
 
 // A batch, as the bank is sent it.
-pub data Order is Json { reference: Text, total: Money, payments: List<Payment> }
+pub data Order is Json { reference: Text, total: Money, payments: List<Transfer> }
+
+// A payment, as the bank is sent it. The invoice's total is only for our own check.
+pub data Transfer is Json {
+  payee: Label,
+  account: Account,
+  amount: Amount,
+  memo: Memo,
+  invoice: InvoiceNumber?,
+}
+
+fn transfers(contents: Contents) -> List<Transfer> {
+  claim result.size == contents.payments.size
+  claim every at, payment in contents.payments {
+    result[at].payee == payment.payee
+      and result[at].account == payment.account
+      and result[at].amount == payment.amount
+      and result[at].memo == payment.memo
+      and result[at].invoice == payment.invoice
+  }
+
+  contents.payments.map(payment => {
+    Payment { payee, account, amount, memo, invoice, invoice_total: _ } = payment
+    Transfer { payee, account, amount, memo, invoice }
+  })
+}
 
 // How the bank names a batch that it has accepted, in a response or an acknowledgment.
 pub data Receipt is Json { reference: Text, total: Money }
@@ -104,10 +129,10 @@ pub fn Bank.submit(self, reference: Str, contents: Contents) -> Acceptance {
   claim before web.Client.send(_, _, sent) {
     sent.body is :json(body)
       and body
-        == json.encode(Order { reference, total: contents.total, payments: contents.payments })
+        == json.encode(Order { reference, total: contents.total, payments: transfers(contents) })
   }
 
-  order = Order { reference, total: contents.total, payments: contents.payments }
+  order = Order { reference, total: contents.total, payments: transfers(contents) }
   request = web.Request {
     method: "POST",
     headers: [("idempotency-key", reference)],

@@ -28,8 +28,9 @@ fn answer_to_question(reply: Str) -> Text {
   exchange(reply, bank => "{bank.look_up("r1", 12.50) is not none}").1
 }
 
-fn submission(reply: Str) -> (Text, Text) {
-  payment = Payment { payee: "Acme", account: "GB1", amount: 12.50 }
+const usual = Payment { payee: "Acme", account: "GB1", amount: 12.50 }
+
+fn submission(reply: Str, payment: Payment = usual) -> (Text, Text) {
   contents = Contents.of("March", [payment]) else panic("one payment can't overflow")
   exchange(reply, bank => {
     _ = bank.submit("r1", contents)
@@ -61,6 +62,13 @@ test "the bank is sent the reference, the total and every payment" {
   expect received.starts_with("POST /batches ") and received.contains("idempotency-key: r1\r\n")
   expect received.ends_with(
     `{"reference":"r1","total":12.50,"payments":[{"payee":"Acme","account":"GB1","amount":12.50,"memo":""}]}`
+  )
+}
+
+test "the bank is sent an invoice's number as it was typed, but not its total" {
+  payment = Payment { ..usual, invoice: " inv-0042", invoice_total: 1000.00 }
+  expect submission(response(201, receipt), payment).0.ends_with(
+    `"payments":[{"payee":"Acme","account":"GB1","amount":12.50,"memo":"","invoice":" inv-0042"}]}`
   )
 }
 

@@ -18,7 +18,9 @@ fn set_up_team(name: Str) -> Customer {
   (operator, reader) = (hire("{name}-operator", ["operator"]), hire("{name}-reader", []))
   leaver_id = office.add_person("{name}-leaver", ["clerk", "approver", "operator"])
   (boss, bank) = (admin(), bank_caller())
-  body = march.replace("March", "{name}'s March")
+  body = march
+    .replace("March", "{name}'s March")
+    .replace(`"amount"`, "\"invoice\":\"{name}-7\",\"invoice_total\":900000.00,\"amount\"")
   references = List.filled_by(4, _ => clerk.post("/batches", body).text_at("reference"))
   expect clerk.put("/batches/{references[0]}", body).status() == 200
   for reference in references[1..] { expect send_approval(approver, reference).status() == 200 }

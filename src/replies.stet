@@ -11,6 +11,7 @@ pub data Summary is Json {
   status: Status,
   revision: Int,
   payment_count: Int,
+  without_invoice: Int,
   total: Money,
   drafted: Signature,
   approved: Signature?,
@@ -28,6 +29,7 @@ pub fn summary(reference: Str, batch: Batch) -> Summary {
     status: batch.status,
     revision: batch.revision,
     payment_count: batch.contents.payments.size,
+    without_invoice: batch.contents.payments.size - batch.contents.with_invoice,
     total: batch.contents.total,
     drafted: batch.drafted,
     approved: batch.approved,

@@ -47,7 +47,9 @@ fn show(_: SignedIn<Text>, request: Request, reference: Str) -> Response {
     batch = error.found(state.batches.get(reference))
     detail = Detail {
       summary: format.Flat(summary(reference, batch)),
-      payments: batch.contents.payments,
+      payments: batch.contents.payments.map(payment => {
+        Payment { ..payment, invoice_total: payment.total_due() }
+      }),
     }
 
     http.json_of(200, detail)
@@ -70,7 +72,7 @@ fn sheet_of(payments: [Payment]) -> csv.Writer {
   var sheet = csv.Writer.for_people(',')
   sheet.write_row(["payee", "account", "amount", "memo"])
   for payment in payments {
-    Payment { payee, account, amount, memo } = payment
+    Payment { payee, account, amount, memo, .. } = payment
     number = amount.text()
     formats = [
       format_for(payee),
