@@ -70,17 +70,21 @@ fn download(_: SignedIn<Text>, request: Request, reference: Str) -> Response {
 // making a date of a memo or rounding an amount.
 fn sheet_of(payments: [Payment]) -> csv.Writer {
   var sheet = csv.Writer.for_people(',')
-  sheet.write_row(["payee", "account", "amount", "memo"])
+  sheet.write_row(["payee", "account", "amount", "memo", "invoice", "invoice_total"])
   for payment in payments {
-    Payment { payee, account, amount, memo, .. } = payment
+    Payment { payee, account, amount, memo, invoice, invoice_total: _ } = payment
     number = amount.text()
+    total = payment.total_due()?.text() else ""
     formats = [
       format_for(payee),
       format_for(account),
       csv.ColumnFormat.of_exact_number(number),
       format_for(memo),
+      format_for(invoice else ""),
+      csv.ColumnFormat.of_exact_number(total),
     ]
-    sheet.write_row_with_nulls([payee, account, number, memo], nulls: [], kinds: formats)
+    cells: List<Text> = [payee, account, number, memo, invoice else "", total]
+    sheet.write_row_with_nulls(cells, nulls: [], kinds: formats)
   }
 
   sheet

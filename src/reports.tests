@@ -38,7 +38,14 @@ test "a batch is shown with its payments" {
   })
 }
 
-data Row is csv.Csv { payee: Text, account: Text, amount: Text, memo: Text }
+data Row is csv.Csv {
+  payee: Text,
+  account: Text,
+  amount: Text,
+  memo: Text,
+  invoice: Text = "",
+  invoice_total: Text = "",
+}
 
 test "a sheet has each payment, and nothing that a spreadsheet would run or alter" {
   with_server(() => {
@@ -126,5 +133,19 @@ test "an amount is a number exactly when a spreadsheet can hold it" (amount: Amo
   digits = "{amount.units}".size
     - (if amount.units % 100 == 0 { 2 } else if amount.units % 10 == 0 { 1 } else { 0 })
   mark = if digits > 15 { "'" } else { "" }
-  expect row_for(Payment { ..usual, amount }).amount == "{mark}{amount}"
+  row = row_for(Payment { ..usual, amount, invoice: "K1" })
+  expect row.amount == "{mark}{amount}" and row.invoice_total == "{mark}{amount}"
+}
+
+test "a sheet ends with each payment's invoice and its total, if it has one" {
+  var sheet = sheet_of([usual, Payment { ..usual, invoice: "INV-007", invoice_total: 90.00 }])
+  lines = sheet.take_text().lines().map(line => copy line)
+  expect lines[0].ends_with("payee,account,amount,memo,invoice,invoice_total")
+  expect lines[1..] == ["Acme,GB1,1.00,,,", "Acme,GB1,1.00,,INV-007,90.00"]
+}
+
+test "an invoice's number isn't left for a spreadsheet to run or alter" {
+  invoice =
+    each("0042", "=A1", "+1", "@A1", "-A1", "3-4", "1/2027", "1E5", "MAR-27", "7".repeat(16))
+  expect row_for(Payment { ..usual, invoice }).invoice == "'{invoice}"
 }
