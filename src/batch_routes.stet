@@ -6,6 +6,7 @@ import server/verbs { Verbs }
 import ./access
 import ./batch { Batch, Cancellation }
 import ./contents { Contents }
+import ./invoices
 import ./legible { NewPayments, NewTitle }
 import ./replies { summary }
 import ./state { State, database }
@@ -38,6 +39,7 @@ fn draft(caller: SignedIn<Text>, request: Request, wanted: Draft) -> Response {
   database.write(request, caller, (state, tx) => {
     drafted = access.sign_as(state, tx, :clerk)
     reference = tx.new_id()
+    if clash_refusal(state, reference, contents) is some(refusal) { return refusal }
     batch = Batch.draft(contents, drafted)
     state.batches.insert(reference, batch)
     Created(summary(reference, batch)).respond()
@@ -48,8 +50,31 @@ fn revise(caller: SignedIn<Text>, request: Request, reference: Str, wanted: Draf
   contents = wanted.contents()
   database.write(request, caller, (state, tx) => {
     clerk = access.sign_as(state, tx, :clerk)
-    replies.show(reference, state.step(reference, batch => batch.revise(clerk.by, contents)))
+    var batch = state.batch(reference)
+    batch.revise(clerk.by, contents) catch refusal { fail replies.refused(refusal) }
+    if clash_refusal(state, reference, batch.contents) is some(refusal) { return refusal }
+    state.batches.put(reference, batch)
+    replies.show(reference, batch)
   })
+}
+
+const max_clashes_shown = 100
+
+data ShownClash is Json { payment: Int, problem: invoices.Problem, batches: List<Text> }
+data Clashes is Json { error: Text, message: Text, clash_count: Int, clashes: List<ShownClash> }
+
+// Returns the 409 to send, if giving the batch these contents would leave an invoice wrong.
+fn clash_refusal(state: State, reference: Str, contents: Contents) -> Response? {
+  found = invoices.clashes(state.batches, reference, contents)
+  if found.is_empty() { return none }
+  clashes = found.first_items(max_clashes_shown).map(clash => {
+    others = invoices.batches_toward(state.batches, clash.invoice).filter(it => it != reference)
+    ShownClash { payment: clash.payment, problem: clash.problem, batches: others }
+  })
+
+  message = "An invoice would have two totals, or be paid beyond its total."
+  body = Clashes { error: "invoice_clash", message, clash_count: found.size, clashes }
+  http.json(409, json.encode(body))
 }
 
 // The revision that the approver read. The drafter may have changed the payments since.

@@ -1,12 +1,16 @@
 // Paying invoices, through the routes.
 import json
-import server/scenarios { Peers, Reply, TestClient }
-import ./office { hire_team, with_server }
+import tasks
+import server/scenarios { Peers, Reply, TestClient, becomes_true }
+import ./office {
+  Team, hire, hire_team, restart_after, send_approval, send_cancel, send_seal, with_server,
+}
 import ./test_bank { TestBank }
 
 with scenarios, Peers = TestBank {}
 
 const x = "GB29NWBK60161331926819"
+const y = "DE89370400440532013000"
 
 // A payment, as JSON. The amounts are texts, so that they can be ones that are refused.
 fn pay(amount: Str, invoice: Str? = none, of: Str? = none, to: Str = x) -> Text {
@@ -67,5 +71,136 @@ test "a bad invoice number or total is refused" {
     ] {
       expect draft(team.ann, [payment]).status() == 201
     }
+  })
+}
+
+fn drafted(clerk: TestClient, payments: [Text]) -> Text {
+  draft(clerk, payments).text_at("reference")
+}
+
+fn refusal(reply: Reply) -> Text { "{reply.status()} {reply.text_at("error")}" }
+
+fn clash(payment: Int, problem: Str, batches: [Text]) -> Text {
+  json.object().put("payment", payment).put("problem", problem).put("batches", batches).finish()
+}
+
+fn has_clashes(reply: Reply, expected: [Text]) -> Bool {
+  refusal(reply) == "409 invoice_clash"
+    and not reply.text_at("message").is_empty()
+    and reply.int_at("clash_count") == expected.size
+    and reply.json_at("clashes") == "[{expected.join(",")}]"
+}
+
+test "an invoice is paid once, however its number is spelled and whoever the payee is" {
+  with_server(() => {
+    (team, di) = (hire_team(), hire("di", ["clerk"]))
+    a = drafted(team.ann, [pay("100.00", "INV-007"), pay("20.00")])
+    again = [pay("5.00", to: y), pay("100.00", "inv 007").replace("Acme", "Bolt")]
+    expect has_clashes(draft(di, again), [clash(2, "overpaid", [a])])
+    expect has_clashes(draft(di, again.map(payment => payment.replace("100.00", "99.00"))), [
+      clash(2, "other_total", [a]),
+    ])
+    expect team.cy.get("/batches").int_at("batches.size") == 1
+    expect draft(di, [pay("100.00", "INV-007", to: y), pay("100.00", "INV-7")]).status() == 201
+
+    // An account and a number don't run together.
+    expect draft(di, [pay("1.00", "23", to: "1"), pay("1.00", "3", to: "12")]).status() == 201
+  })
+}
+
+test "a draft can clash with itself, but any other refusal comes first" {
+  with_server(() => {
+    team = hire_team()
+    twice = [pay("10.00", "K1"), pay("10.00", "K1")]
+    expect has_clashes(draft(team.ann, twice), [clash(1, "overpaid", [])])
+    expect refusal(draft(team.bo, twice)) == "403 not_your_duty"
+    expect refusal(draft(team.ann, twice + [pay("92233720368547758.07")])) == "400 total_too_large"
+    expect refusal(revise(team.ann, "nothing", twice)) == "404 unknown_reference"
+    expect refusal(revise(team.ann, team.approved(), twice)) == "409 wrong_status"
+    expect refusal(revise(team.bo, team.drafted(), twice)) == "403 not_your_duty"
+  })
+}
+
+test "clashes are in the request's order, and name each other batch once, oldest first" {
+  with_server(() => {
+    team = hire_team()
+    (oldest, part) = (team.drafted(), pay("1.00", "Z", of: "4.00"))
+    newer = drafted(team.ann, [part, pay("1.00", "A"), part])
+    expect revise(team.ann, oldest, [part]).status() == 200
+    expect has_clashes(draft(team.ann, [pay("1.00", "fine"), part, pay("2.00", "A"), part]), [
+      clash(2, "overpaid", [oldest, newer]),
+      clash(3, "other_total", [newer]),
+    ])
+  })
+}
+
+test "a revision's payments take the place of the earlier ones" {
+  with_server(() => {
+    (team, di) = (hire_team(), hire("di", ["clerk"]))
+    b = drafted(team.ann, [pay("300.00", "0042", of: "1000.00")])
+    c = drafted(di, [pay("450.00", "0042", of: "1000.00")])
+    expect has_clashes(draft(team.ann, [pay("250.01", "0042", of: "1000.00")]), [
+      clash(1, "overpaid", [b, c]),
+    ])
+
+    (rest, too_much) = (pay("700.00", "0042", of: "1000.00"), pay("700.01", "0042", of: "1000.00"))
+    expect revise(di, c, [rest]).status() == 200
+    expect has_clashes(revise(di, c, [too_much]), [clash(1, "overpaid", [b])])
+    expect team.look_at(c).int_at("revision") == 2 and team.look_at(c).json_at("total") == "700.00"
+    expect refusal(revise(team.ann, c, [too_much])) == "403 not_the_drafter"
+    expect revise(di, c, [pay("5.00")]).status() == 200
+    expect draft(team.ann, [rest]).status() == 201
+  })
+}
+
+// Approves and seals a batch, and waits until it shows `outcome`.
+fn send_to_bank(team: Team, reference: Str, outcome: Str) {
+  _ = send_approval(team.bo, reference)
+  _ = send_seal(team.ann, reference)
+  expect becomes_true(2s, () => team.look_at(reference).contains("\"{outcome}\""))
+}
+
+test "a refused batch counts until it's canceled, even after a kill" {
+  with_server(() => {
+    team = hire_team()
+    payments = [pay("100.00", "INV-007"), pay("20.00")]
+    a = drafted(team.ann, payments)
+    Peers.set_habit(:refuses)
+    send_to_bank(team, a, "refused")
+    expect has_clashes(draft(team.ann, payments), [clash(1, "overpaid", [a])])
+    restart_after(:kill)
+    expect has_clashes(draft(team.ann, payments), [clash(1, "overpaid", [a])])
+
+    expect send_cancel(team.cy, a).status() == 200
+    expect team.look_at(a).text_at("payments.0.invoice") == "INV-007"
+    expect draft(team.ann, [pay("99.00", "INV-007")]).status() == 201
+  })
+}
+
+test "drafts that arrive at once don't overpay, and a repeat counts once" {
+  with_server(() => {
+    team = hire_team()
+    part = [pay("10.00", "R1", of: "30.00")]
+    clerks = List.filled_by(20, n => team.ann.with_header("idempotency-key", "draft-{n}"))
+    replies = simulate(only: [], () => tasks.map(clerks, 20, clerk => draft(clerk, part)))
+    expect replies.count(reply => reply.status() == 201) == 3
+    saved = replies.filter(reply => reply.status() == 201).map(reply => reply.text_at("reference"))
+    for n, reply in replies {
+      if reply.status() == 201 {
+        repeat = draft(clerks[n], part)
+        expect repeat.status() == 201 and repeat.body == reply.body
+      } else {
+        expect has_clashes(reply, [clash(1, "overpaid", saved.sorted())])
+      }
+    }
+  })
+}
+
+test "payments that add up to more than any amount are a clash like any other" {
+  with_server(() => {
+    ann = hire("ann", ["clerk"])
+    most = [pay("92233720368547758.07", "BIG")]
+    first = drafted(ann, most)
+    expect has_clashes(draft(ann, most), [clash(1, "overpaid", [first])])
   })
 }

@@ -5,12 +5,13 @@ import server/store
 import ./batch { Batch, Refusal }
 import ./batch_rules { Change, Rule }
 import ./duty { Duty }
+import ./invoices { Invoice, invoice_of }
 import ./replies
 import ./transmit
 
 pub type State {
   // By reference, which is also what the bank knows a batch by.
-  pub batches: store.Table<Text, Batch, store.InMemory, BatchIndexes> = store.Table(),
+  pub batches: Batches = store.Table(),
   // By member's id. Everyone but an admin has a row.
   pub duties: store.Table<Text, List<Duty>> = store.Table(),
   // By reference, each operator's retry that no try has begun for yet, and when to see to it again.
@@ -19,10 +20,19 @@ pub type State {
 
 pub State is store.Tables
 
-pub data BatchIndexes { status: store.Index<Text> }
+pub type Batches = store.Table<Text, Batch, store.InMemory, BatchIndexes>
 
-BatchIndexes is store.Indexes<Text, Batch> {
-  fn add_keys(edit self, _reference: Text, batch: Batch) { @status.add(batch.status.name) }
+// `invoice` has each invoice that a batch counts toward.
+pub data BatchIndexes { status: store.Index<Text>, invoice: store.Index<Invoice> }
+
+pub BatchIndexes is store.Indexes<Text, Batch> {
+  fn add_keys(edit self, _reference: Text, batch: Batch) {
+    @status.add(batch.status.name)
+    if batch.status is :canceled { return }
+    for payment in batch.contents.payments {
+      if invoice_of(payment) is some(invoice) { @invoice.add(invoice) }
+    }
+  }
 }
 
 pub data RetryIndexes { due: store.Due }
@@ -42,11 +52,14 @@ pub fn State.has_any_duty(self, member_id: Str) -> Bool {
   @duties.get(member_id) is some(duties) and not duties.is_empty()
 }
 
+pub fn State.batch(self, reference: Str) -> Batch {
+  @batches.get(reference)
+    else fail error.new(404, "No batch has that reference.", code: "unknown_reference")
+}
+
 // Takes one step in a batch's life, and returns the batch as it then is.
 pub fn State.step(edit self, reference: Str, step: fn(edit Batch) fails Refusal) -> Batch {
-  earlier = @batches.get(reference)
-    else fail error.new(404, "No batch has that reference.", code: "unknown_reference")
-
+  earlier = @batch(reference)
   var batch = copy earlier
   step(edit batch) catch refusal { fail replies.refused(refusal) }
   if batch != earlier { @batches.put(reference, batch) }  // A row can be megabytes long.
@@ -85,6 +98,15 @@ pub State is saved_state.Stored {
 
     kept_batch_rules = tx.keeps_rule("a batch changes only as its rules allow", all_kept)
     proved require kept_batch_rules
+
+    // The rules above let nothing but a new batch or a new revision add to an invoice.
+    no_clash = batches.all_changes(before.batches, (reference, was, now) => {
+      batch = now else return true
+      was?.revision == batch.revision
+        or invoices.clashes(batches, reference, batch.contents).is_empty()
+    })
+
+    tx.guard_rule("an invoice has one total, and isn't paid beyond it", no_clash)
 
     // `schedule` claims that it adds no second job. If there were one, this would stop its send.
     // It would also stop a cancel while a try could be under way.

@@ -298,3 +298,26 @@ test "a batch never has two jobs, nor a canceled one any" {
   expect broken_by("", sent(0), sent(1), job_count: 2) == rule
   expect broken_by("cy", approved(), canceled(approved()), job_count: 1) == rule
 }
+
+// A draft's contents that pay this much of an invoice.
+fn paying_part(cents: Int, total: Int) -> Contents {
+  (amount, invoice_total) = (Money.units(cents), Money.units(total))
+  payment = Payment { payee: "Acme", account: "GB1", amount, invoice: "K1", invoice_total }
+  Contents.of("March", [payment]) else panic("one payment can't overflow")
+}
+
+test "an invoice has one total, and isn't paid beyond it" {
+  rule = "an invoice has one total, and isn't paid beyond it"
+  (cents, total, is_kept) = each((400, 1000, true), (401, 1000, false), (100, 900, false))
+  var before = staffed()
+  before.batches.put("q", Batch.draft(paying_part(600, 1000), signed("ann")))
+  var batch = Batch.draft(paying_part(cents, total), signed("ann"))
+  if each("a draft", "a revision") == "a revision" {
+    before.batches.put("r", draft())
+    batch.revise("ann", paying_part(cents, total))
+  }
+
+  var after = copy before
+  after.batches.put("r", batch)
+  expect broken_rule("ann", before, after) == if is_kept { none } else { some(rule) }
+}
