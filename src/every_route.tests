@@ -25,6 +25,8 @@ fn set_up_team(name: Str) -> Customer {
   expect clerk.put("/batches/{references[0]}", body).status() == 200
   for reference in references[1..] { expect send_approval(approver, reference).status() == 200 }
 
+  expect reader.get("/invoices?account=00123456&invoice={name}-7").status() == 200
+
   _ = send_seal(clerk, references[2])
   wait(1s)
   receipt = "\{\"reference\":\"{references[2]}\",\"total\":1250.75\}"
@@ -43,10 +45,14 @@ fn set_up_team(name: Str) -> Customer {
   }
 }
 
-// The team shares its batches, but not its keys.
+// The team shares its batches and their invoices, but not its keys.
 test "each route refuses whoever may not use it" {
   set_time_limit(5m)
-  access_test.run(with_new_bank, set_up_team, [:shared("/batches/*"), :shared_table("batches")])
+  access_test.run(with_new_bank, set_up_team, [
+    :shared("/batches/*"),
+    :shared("/invoices"),
+    :shared_table("batches"),
+  ])
 }
 
 test "no sequence of requests breaks a rule or causes a panic" (seed: request_search.Seed) {

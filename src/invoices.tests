@@ -1,9 +1,10 @@
 // Paying invoices, through the routes.
 import json
 import tasks
-import server/scenarios { Peers, Reply, TestClient, becomes_true }
+import server/scenarios { Peers, Reply, TestClient, anonymous, becomes_true }
 import ./office {
-  Team, hire, hire_team, restart_after, send_approval, send_cancel, send_seal, with_server,
+  Team, bank_caller, hire, hire_team, restart_after, send_approval, send_cancel, send_seal,
+  with_server,
 }
 import ./test_bank { TestBank }
 
@@ -78,6 +79,10 @@ fn drafted(clerk: TestClient, payments: [Text]) -> Text {
   draft(clerk, payments).text_at("reference")
 }
 
+fn look_up(client: TestClient, invoice: Str) -> Reply {
+  client.get("/invoices?account={x}&invoice={invoice.percent_encode()}")
+}
+
 fn refusal(reply: Reply) -> Text { "{reply.status()} {reply.text_at("error")}" }
 
 fn clash(payment: Int, problem: Str, batches: [Text]) -> Text {
@@ -145,10 +150,12 @@ test "a revision's payments take the place of the earlier ones" {
 
     (rest, too_much) = (pay("700.00", "0042", of: "1000.00"), pay("700.01", "0042", of: "1000.00"))
     expect revise(di, c, [rest]).status() == 200
+    expect look_up(di, "0042").json_at("remaining") == "0.00"
     expect has_clashes(revise(di, c, [too_much]), [clash(1, "overpaid", [b])])
     expect team.look_at(c).int_at("revision") == 2 and team.look_at(c).json_at("total") == "700.00"
     expect refusal(revise(team.ann, c, [too_much])) == "403 not_the_drafter"
     expect revise(di, c, [pay("5.00")]).status() == 200
+    expect look_up(di, "0042").json_at("remaining") == "700.00"
     expect draft(team.ann, [rest]).status() == 201
   })
 }
@@ -173,6 +180,7 @@ test "a refused batch counts until it's canceled, even after a kill" {
 
     expect send_cancel(team.cy, a).status() == 200
     expect team.look_at(a).text_at("payments.0.invoice") == "INV-007"
+    expect refusal(look_up(team.cy, "INV-007")) == "404 unknown_invoice"
     expect draft(team.ann, [pay("99.00", "INV-007")]).status() == 201
   })
 }
@@ -193,6 +201,9 @@ test "drafts that arrive at once don't overpay, and a repeat counts once" {
         expect has_clashes(reply, [clash(1, "overpaid", saved.sorted())])
       }
     }
+
+    found = look_up(team.cy, "R1")
+    expect found.json_at("pending") == "30.00" and found.int_at("payments.size") == 3
   })
 }
 
@@ -202,5 +213,57 @@ test "payments that add up to more than any amount are a clash like any other" {
     most = [pay("92233720368547758.07", "BIG")]
     first = drafted(ann, most)
     expect has_clashes(draft(ann, most), [clash(1, "overpaid", [first])])
+    expect look_up(ann, "BIG").json_at("pending") == "92233720368547758.07"
+  })
+}
+
+test "a lookup says what's paid, what's pending and what remains" {
+  with_server(() => {
+    (team, di) = (hire_team(), hire("di", ["clerk"]))
+    b = drafted(team.ann, [pay("300.00", "0042", of: "1000.00")])
+    send_to_bank(team, b, "transmitted")
+    expect Peers.accepted[b].payments[0].invoice == "0042"
+    sheet = team.cy.get("/batches/{b}/payments.csv").body
+    expect sheet.lines()[1].ends_with(`,"'0042","1000.00"`)
+
+    c = drafted(di, [pay("450.00", "0042", of: "1000.00")])
+    expect look_up(team.cy, "00-42").body
+      == `{"total":1000.00,"paid":300.00,"pending":450.00,"remaining":250.00,"payments":[`
+        + `{"reference":"`
+        + b
+        + `","status":"transmitted","payment":1,"amount":300.00},`
+        + `{"reference":"`
+        + c
+        + `","status":"draft","payment":1,"amount":450.00}]}`
+    expect has_clashes(draft(team.ann, [pay("250.01", "0042", of: "1000.00")]), [
+      clash(1, "overpaid", [b, c]),
+    ])
+    expect refusal(look_up(team.cy, "42")) == "404 unknown_invoice"
+    expect refusal(team.cy.get("/invoices?account={y}&invoice=0042")) == "404 unknown_invoice"
+  })
+}
+
+test "a lookup takes an account, a number and someone on the team" {
+  with_server(() => {
+    team = hire_team()
+    _ = drafted(team.ann, [pay("1.00", "K1")])
+    for query in [
+      "",
+      "invoice=K1",
+      "account=&invoice=K1",
+      "account=gb1&invoice=K1",
+      "account={x}",
+    ] {
+      expect team.cy.get("/invoices?{query}").status() == 400
+    }
+
+    for number in ["", "--", "É1", "a".repeat(36)] {
+      expect look_up(team.cy, number).status() == 400
+    }
+
+    for client in [anonymous(), bank_caller()] { expect look_up(client, "K1").status() == 401 }
+    for client in [team.bo, hire("ed", []), office.admin()] {
+      expect look_up(client, "K1").status() == 200
+    }
   })
 }

@@ -1,4 +1,4 @@
-// The routes that read batches. Everyone on the team may call them.
+// The routes that read batches and invoices. Everyone on the team may call them.
 import csv
 import error
 import format
@@ -7,14 +7,16 @@ import server/http { Request, Response, SignedIn }
 import server/sheets
 import server/verbs { Verbs }
 import ./batch { Status }
-import ./contents { Payment }
+import ./contents { Account, InvoiceNumber, Money, Payment }
+import ./invoices { Invoice, invoice_of }
 import ./replies { Summary, summary }
-import ./state { database }
+import ./state { Batches, database }
 
 pub fn add_routes(edit router: http.Router<Text>) {
   router.read("GET /batches", list)
   router.read("GET /batches/:reference", show)
   router.read("GET /batches/:reference/payments.csv", download)
+  router.read("GET /invoices", look_up)
 }
 
 type PageSize = Int where 1 <= it <= 200
@@ -109,4 +111,49 @@ const months: [Str] = [
 
 fn is_date_word(word: Str) -> Bool {
   word is "am" | "pm" or (word.size >= 3 and months.any(month => month.starts_with(word)))
+}
+
+data WantedInvoice is http.Query { account: Account, invoice: InvoiceNumber }
+
+// `payment` is its position in the batch, from 1.
+data Part is Json { reference: Text, status: Status, payment: Int, amount: Money }
+
+data Statement is Json {
+  total: Money,
+  paid: Money,
+  pending: Money,
+  remaining: Money,
+  payments: List<Part>,
+}
+
+fn look_up(_: SignedIn<Text>, request: Request, wanted: WantedInvoice) -> Statement {
+  database.read(request, state => {
+    statement_of(state.batches, Invoice.named(wanted.account, wanted.invoice))
+      else fail error.new(404, "No payment counts toward that invoice.", code: "unknown_invoice")
+  })
+}
+
+// The payments give one total and don't add up to more, so no sum here can overflow.
+fn statement_of(batches: Batches, invoice: Invoice) -> Statement? {
+  var payments = List<Part>(), given_total: Money? = none
+  for reference in invoices.batches_toward(batches, invoice) {
+    _ = batches.read(reference, batch => {
+      for at, payment in batch.contents.payments {
+        if invoice_of(payment) != invoice { continue }
+        given_total = payment.total_due()
+        payments.push(Part {
+          reference,
+          status: batch.status,
+          payment: at + 1,
+          amount: payment.amount,
+        })
+      }
+    })
+  }
+
+  total = try given_total
+  paid =
+    payments.filter(part => part.status is :transmitted | :acknowledged).sum(part => part.amount)
+  pending = payments.sum(part => part.amount) - paid
+  Statement { total, paid, pending, remaining: total - paid - pending, payments }
 }
