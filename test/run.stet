@@ -15,9 +15,13 @@ import ./service {
 // Each text is as long as it may be, in the longest way that JSON can write a character.
 fn largest_batch() -> Text {
   text = `\ud83d\ude00`.repeat(140)
-  payment = "\{\"payee\":\"{text}\",\"account\":\"{"9".repeat(34)}\","
-    + "\"amount\":9223372036854.77,\"memo\":\"{text}\"\}"
-  "\{\"title\":\"{text}\",\"payments\":[{List.filled(max_payments, payment).join(",")}]\}"
+  payments = List.filled_by(max_payments, at => {
+    invoice = at.zero_pad(35).bytes.map(digit => "\\u00{Int(digit).hex(2)}").join("")
+    "\{\"payee\":\"{text}\",\"account\":\"{"9".repeat(34)}\",\"amount\":9223372036854.77,"
+      + "\"memo\":\"{text}\",\"invoice\":\"{invoice}\",\"invoice_total\":92233720368547758.07\}"
+  })
+
+  "\{\"title\":\"{text}\",\"payments\":[{payments.join(",")}]\}"
 }
 
 fn wait_until(what: Literal, holds: fn() -> Bool fails error.Error | json.Error) {

@@ -1,0 +1,75 @@
+// Times the built service on the largest batches, once it has 200,000 invoices.
+import exec
+import json
+import web
+import /src/contents { max_payments }
+import ./service { bank_port, check, field, hire, log_in, service_url, start, url_at }
+
+const account = "GB29NWBK60161331926819"
+
+// Each payment is 1.00 toward the invoice that `number` gives for its position.
+fn batch_of(total: Str, number: fn(Int) -> Text) -> Text {
+  payments = List.filled_by(max_payments, at => {
+    "\{\"payee\":\"Acme\",\"account\":\"{account}\",\"amount\":1.00,"
+      + "\"invoice\":\"{number(at)}\",\"invoice_total\":{total}\}"
+  })
+
+  "\{\"title\":\"May\",\"payments\":[{payments.join(",")}]\}"
+}
+
+fn paid_in_full(name: Str) -> Text { batch_of("1.00", at => "{name}x{at}") }
+
+// Makes a call, which has to get this status in under two seconds.
+fn call(client: web.Client, method: Literal, path: Url, body: Text, status: Int) -> web.Response {
+  began = Clock.monotonic()
+  :response(response) =
+    client.send(path, web.Request { method, body: :json(body) }) else panic("there was no response")
+  check(response.status == status, "it gets the right status")
+  check(Clock.monotonic() - began < 2s, "it takes under two seconds")
+  response
+}
+
+fn draft(clerk: web.Client, batch: Text) -> Text {
+  field(call(clerk, "POST", "/batches", batch, 201), "reference")
+}
+
+fn try_full_payments(clerk: web.Client) {
+  for n in 0..20 { _ = draft(clerk, paid_in_full("{n}")) }
+  batch = paid_in_full("H")
+  h = draft(clerk, batch)
+
+  refusal = call(clerk, "POST", "/batches", batch, 409).json()
+  check(refusal.at("clash_count").int() == max_payments, "every clash is counted")
+  first_clashes = List.filled_by(100, at => {
+    json.object().put("payment", at + 1).put("problem", "overpaid").put("batches", [h]).finish()
+  })
+
+  check(refusal.at("clashes").json() == "[{first_clashes.join(",")}]", "the first 100 are shown")
+  _ = call(clerk, "POST", "/batches/{h}/cancel", `{"reason":"A duplicate"}`, 200)
+  again = draft(clerk, batch)
+  _ = call(clerk, "PUT", "/batches/{again}", paid_in_full("J"), 200)
+
+  // This one clashes with each of the twenty batches.
+  _ = call(clerk, "PUT", "/batches/{again}", batch_of("1.00", at => "{at % 20}x{at}"), 409)
+}
+
+fn try_part_payments(clerk: web.Client) {
+  parts = batch_of("20.00", at => "Px{at}")
+  for _ in 0..20 { _ = draft(clerk, parts) }
+  _ = call(clerk, "POST", "/batches", parts, 409)
+
+  all_for_one = batch_of("100000.00", _ => "Q")
+  for _ in 0..10 { _ = draft(clerk, all_for_one) }
+  _ = call(clerk, "POST", "/batches", all_for_one, 409)
+  found = clerk.get("/invoices?account={account}&invoice=q").json()
+  check(found.at("payments").items().count() == 10 * max_payments, "a lookup has every payment")
+}
+
+fn main() {
+  url = service_url()
+  running = start(url_at(bank_port()))  // Nothing is sealed, so no bank has to listen there.
+  clerk = hire(url, log_in(url, "boss"), "ann", "clerk")
+  try_full_payments(clerk)
+  try_part_payments(clerk)
+  check(exec.stop(running, :term, 20s) is :exited(0), "it stops cleanly")
+}
