@@ -39,9 +39,11 @@ fn draft(caller: SignedIn<Text>, request: Request, wanted: Draft) -> Response {
   database.write(request, caller, (state, tx) => {
     drafted = access.sign_as(state, tx, :clerk)
     reference = tx.new_id()
-    if clash_refusal(state, reference, contents) is some(refusal) { return refusal }
     batch = Batch.draft(contents, drafted)
+    if clash_refusal(state, reference, batch) is some(refusal) { return refusal }
+    spec rows = state.batches.contents()
     state.batches.insert(reference, batch)
+    proof invoices.is_as_foreseen(rows, state.batches.contents(), reference, batch)
     Created(summary(reference, batch)).respond()
   })
 }
@@ -50,12 +52,24 @@ fn revise(caller: SignedIn<Text>, request: Request, reference: Str, wanted: Draf
   contents = wanted.contents()
   database.write(request, caller, (state, tx) => {
     clerk = access.sign_as(state, tx, :clerk)
-    var batch = state.batch(reference)
-    batch.revise(clerk.by, contents) catch refusal { fail replies.refused(refusal) }
-    if clash_refusal(state, reference, batch.contents) is some(refusal) { return refusal }
-    state.batches.put(reference, batch)
-    replies.show(reference, batch)
+    save_revision(edit state, reference, clerk.by, contents)
   })
+}
+
+fn save_revision(edit state: State, reference: Str, by: Str, contents: Contents) -> Response {
+  claim invoices.is_checked((old state).batches.contents(), state.batches.contents())
+
+  var batch = state.batch(reference)
+  batch.revise(by, contents) catch refusal { fail replies.refused(refusal) }
+  if clash_refusal(state, reference, batch) is some(refusal) { return refusal }
+  state.batches.put(reference, batch)
+  proof invoices.is_as_foreseen(
+    (old state).batches.contents(),
+    state.batches.contents(),
+    reference,
+    batch,
+  )
+  replies.show(reference, batch)
 }
 
 const max_clashes_shown = 100
@@ -63,9 +77,13 @@ const max_clashes_shown = 100
 data ShownClash is Json { payment: Int, problem: invoices.Problem, batches: List<Text> }
 data Clashes is Json { error: Text, message: Text, clash_count: Int, clashes: List<ShownClash> }
 
-// Returns the 409 to send, if giving the batch these contents would leave an invoice wrong.
-fn clash_refusal(state: State, reference: Str, contents: Contents) -> Response? {
-  found = invoices.clashes(state.batches, reference, contents)
+// Returns the 409 to send, if saving this draft would leave an invoice wrong.
+fn clash_refusal(state: State, reference: Str, batch: Batch) -> Response? {
+  spec if_saved = state.batches.contents().with_entry(reference, batch)
+  claim (result is none) == invoices.has_no_problem(if_saved, reference)
+  claim if result is not none { not invoices.is_sound(if_saved) }
+
+  found = invoices.clashes(state.batches, reference, batch)
   if found.is_empty() { return none }
   clashes = found.first_items(max_clashes_shown).map(clash => {
     others = invoices.batches_toward(state.batches, clash.invoice).filter(it => it != reference)

@@ -27,6 +27,11 @@ pub data BatchIndexes { status: store.Index<Text>, invoice: store.Index<Invoice>
 
 pub BatchIndexes is store.Indexes<Text, Batch> {
   fn add_keys(edit self, _reference: Text, batch: Batch) {
+    claim every key: Invoice {
+      @invoice.has(key)
+        == ((old @invoice).has(key) or invoices.has_payment(invoices.counted(batch), key))
+    }
+
     @status.add(batch.status.name)
     if batch.status is :canceled { return }
     for payment in batch.contents.payments {
@@ -76,6 +81,14 @@ pub State is saved_state.Stored {
     // A new table won't compile until it's listed here. A retry only brings a try forward.
     State { batches, duties, retries: _ } = after
 
+    // No route or job leaves an invoice wrong. This is proved, without the guard below.
+    if not tx.skips_proof {
+      spec (rows_before, rows) = (before.batches.contents(), batches.contents())
+      proof invoices.stays_sound(rows_before, rows)
+      proved require invoices.is_checked(rows_before, rows)
+      proved require if invoices.is_sound(rows_before) { invoices.is_sound(rows) }
+    }
+
     by_admin = duties.all_changes(before.duties, (_, _, _) => tx.role >= admin_role)
     tx.guard_rule("only an admin gives or takes a duty", by_admin)
 
@@ -99,11 +112,11 @@ pub State is saved_state.Stored {
     kept_batch_rules = tx.keeps_rule("a batch changes only as its rules allow", all_kept)
     proved require kept_batch_rules
 
-    // The rules above let nothing but a new batch or a new revision add to an invoice.
+    // The rules above let nothing but a new draft or a new revision add to an invoice.
     no_clash = batches.all_changes(before.batches, (reference, was, now) => {
       batch = now else return true
-      was?.revision == batch.revision
-        or invoices.clashes(batches, reference, batch.contents).is_empty()
+      if batch.status is not :draft or was?.revision == batch.revision { return true }
+      invoices.clashes(batches, reference, batch).is_empty()
     })
 
     tx.guard_rule("an invoice has one total, and isn't paid beyond it", no_clash)
