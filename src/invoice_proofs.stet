@@ -13,6 +13,7 @@ spec fn are_for(tallies: Map<Invoice, Tally>, payments: [Payment]) -> Bool {
   }
 }
 
+// Whether the tallies have gained just what these payments add to them.
 spec fn has_added(
   before: Map<Invoice, Tally>,
   after: Map<Invoice, Tally>,
@@ -59,11 +60,7 @@ proof fn cents_without(rows: SpecMap<Text, Batch>, reference: Text, invoice: Inv
       + cents_toward(counted(rows.get(reference)), invoice)
 }
 
-proof fn none_toward(rows: SpecMap<Text, Batch>, invoice: Invoice) {
-  require every reference: Text { not has_payment(counted(rows.get(reference)), invoice) }
-  claim cents_in_all(rows, invoice) == 0
-}
-
+// The batches that have no payment for an invoice can be left out of its sum.
 proof fn gathers_all(rows: SpecMap<Text, Batch>, references: [Text], invoice: Invoice) {
   require references.all_distinct(it => it)
   require every reference: Text {
@@ -78,12 +75,10 @@ proof fn gathers_all(rows: SpecMap<Text, Batch>, references: [Text], invoice: In
     gathers_all(rows.without(last), rest, invoice)
     cents_without(rows, last, invoice)
     prove gathered(rows.without(last), rest) == gathered(rows, rest)
-    prove gathered(rows, references) == gathered(rows, rest) + counted(rows.get(last))
-  } else {
-    none_toward(rows, invoice)
   }
 }
 
+// So a draft, with the other batches that the index finds, stands for them all.
 proof fn finds_all(
   rows: SpecMap<Text, Batch>,
   reference: Text,
@@ -118,18 +113,7 @@ spec fn are_complete(tallies: Map<Invoice, Tally>, rows: SpecMap<Text, Batch>) -
   }
 }
 
-proof fn tell_the_problems(
-  tallies: Map<Invoice, Tally>,
-  rows: SpecMap<Text, Batch>,
-  reference: Text,
-) {
-  require are_for(tallies, counted(rows.get(reference))), are_complete(tallies, rows)
-  claim every payment in counted(rows.get(reference)) {
-    problem_with(rows, payment)
-      == if invoice_of(payment) is some(invoice) { tallies.get(invoice)?.problem() } else { none }
-  }
-}
-
+// If no batch pays more toward an invoice than it did, nor do they all.
 proof fn cents_at_most(
   before: SpecMap<Text, Batch>,
   after: SpecMap<Text, Batch>,
@@ -145,8 +129,6 @@ proof fn cents_at_most(
 
   if after.keys().first() is some(reference) {
     cents_at_most(before.without(reference), after.without(reference), invoice)
-    cents_without(before, reference, invoice)
-    cents_without(after, reference, invoice)
   }
 }
 
@@ -166,9 +148,8 @@ proof fn stays_sound_for(
     has_no_problem(after, other) and has_payment(counted(after.get(other)), invoice)
   }
 
-  if was_checked {
-    prove problem_with(after, payment) is none
-  } else {
+  // If no checked batch pays this invoice, the change can only have taken payments from it.
+  if not was_checked {
     prove every other: Text {
       not has_payment(counted(after.get(other)), invoice)
         or counted(after.get(other)) == counted(before.get(other))
@@ -221,6 +202,4 @@ pub proof fn is_as_foreseen(
   } by {
     cents_at_most(foreseen, after, invoice)
   }
-
-  prove has_no_problem(after, reference)
 }

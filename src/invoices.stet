@@ -81,7 +81,7 @@ spec fn cents_in_all(rows: SpecMap<Text, Batch>, invoice: Invoice) -> Int {
   rows.entry_list().sum(entry => cents_toward(counted(entry.value), invoice))
 }
 
-// So it holds of a new store, and of one that was saved before payments had invoices.
+// The rule holds of a new store, and of one that was saved before payments had invoices.
 pub proof fn starts_sound(rows: SpecMap<Text, Batch>) {
   require every reference: Text {
     every payment in counted(rows.get(reference)) { payment.invoice is none }
@@ -133,7 +133,6 @@ pub fn clashes(batches: Batches, reference: Str, draft: Batch) -> List<Clash> {
   }
 
   tallies = tallies_with(batches, reference, draft)
-  proof tell_the_problems(tallies, rows, reference)
   clashes_in(tallies)
 }
 
@@ -164,37 +163,26 @@ fn tallies_with(batches: Batches, reference: Str, draft: Batch) -> Map<Invoice, 
   claim are_for(result, draft.contents.payments)
   claim are_complete(result, rows)
 
-  var tallies = blank_tallies(draft.contents.payments)
-  spec blank = tallies
+  payments = draft.contents.payments
+  var tallies = blank_tallies(payments)
+  spec (blank, saved) = (tallies, batches.contents())
   others = others_toward(batches, reference, tallies.keys())
-  add_payments(edit tallies, draft.contents.payments)
+  add_payments(edit tallies, payments)
   for done, other in others {
-    invariant has_added(
-      blank,
-      tallies,
-      draft.contents.payments + gathered(batches.contents(), others[..done]),
-    )
+    invariant has_added(blank, tallies, payments + gathered(saved, others[..done]))
 
-    spec was = tallies
+    spec (was, seen, next) = (tallies, gathered(saved, others[..done]), counted(saved.get(other)))
     _ = batches.read(other, batch => add_payments(edit tallies, batch.contents.payments))
-    prove has_added(was, tallies, counted(batches.contents().get(other)))
-    proof adds_in_turn(
-      blank,
-      was,
-      tallies,
-      draft.contents.payments + gathered(batches.contents(), others[..done]),
-      counted(batches.contents().get(other)),
-    )
-    prove gathered(batches.contents(), others[..done + 1])
-      == gathered(batches.contents(), others[..done]) + counted(batches.contents().get(other))
+    proof adds_in_turn(blank, was, tallies, payments + seen, next)
+    prove gathered(saved, others[..done + 1]) == seen + next
   }
 
   prove every invoice: Invoice {
     if blank.has(invoice) {
-      stands_for(draft.contents.payments + gathered(batches.contents(), others), rows, invoice)
+      stands_for(payments + gathered(saved, others), rows, invoice)
     }
   } by {
-    finds_all(batches.contents(), reference, draft, others, invoice)
+    finds_all(saved, reference, draft, others, invoice)
   }
 
   tallies

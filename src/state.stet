@@ -34,7 +34,12 @@ pub BatchIndexes is store.Indexes<Text, Batch> {
 
     @status.add(batch.status.name)
     if batch.status is :canceled { return }
-    for payment in batch.contents.payments {
+    for at, payment in batch.contents.payments {
+      invariant every key: Invoice {
+        @invoice.has(key)
+          == ((old @invoice).has(key) or invoices.has_payment(batch.contents.payments[..at], key))
+      }
+
       if invoice_of(payment) is some(invoice) { @invoice.add(invoice) }
     }
   }
