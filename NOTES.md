@@ -97,3 +97,5 @@
 - No batch ever leaves memory, even a canceled one. Once memory is full, a seal, a retry, a cancel
   or even a revision that shrinks a draft can get 507, until the service is given more. With 1 GB,
   that begins after about 40 of the largest batches.
+- A draft or a revision reads every batch that shares an invoice with it, while other writes wait.
+  That takes about a second if they have two million payments between them.

@@ -4,7 +4,8 @@ An HTTP service that takes batches of supplier payments through draft, approved,
 transmitted and acknowledged. A clerk drafts a batch, a second person approves it, and once a clerk
 has sealed it the service sends it to the bank. The service may be stopped at any moment: it resumes
 by asking the bank what it has. A batch that isn't wanted can be canceled for good, until it's
-sealed or once the bank has refused it. NOTES.md has the open questions and the finer rules.
+sealed or once the bank has refused it. A payment may name its invoice, which is then never paid
+beyond its total. NOTES.md has the open questions and the finer rules.
 
 ## Running it
 
@@ -41,13 +42,14 @@ in the middle of a send. It doesn't acknowledge by itself, so the last call here
     bank=$(post /bank-keys '{"label": "the bank", '"$pw}" $boss | field key)
 
     ref=$(post /batches '{"title": "March", "payments": [{"payee": "Acme Ltd",
-      "account": "GB29NWBK60161331926819", "amount": 1200.50, "memo": "Invoice 7"}]}' $ann |
+      "account": "GB29NWBK60161331926819", "amount": 1200.50, "invoice": "INV-7"}]}' $ann |
       field reference)
     post /batches/$ref/approve '{"revision": 1}' $bo
     post /batches/$ref/seal '' $ann
     sleep 1
     get '/batches?status=transmitted' $bo
     get /batches/$ref/payments.csv $bo
+    get '/invoices?account=GB29NWBK60161331926819&invoice=inv7' $bo
     post /acknowledgments '{"reference": "'$ref'", "total": 1200.50}' $bank
 
 An earlier release may not open this one's data, so keep a backup if you may go back to it.
@@ -68,11 +70,12 @@ An admin who has lost their password gets back in the same way, under a new name
 ## Routes
 
 Send a login's token or an API key as a bearer token. A person's key works on the routes under
-/batches. A write that repeats an `idempotency-key` header gets the first response again.
+/batches and /invoices. A write that repeats an `idempotency-key` header gets the first response
+again.
 
 | Route | Who | What |
 |-|-|-|
-| `POST /batches` | clerk | Drafts `{title, payments: [{payee, account, amount, memo?}]}` |
+| `POST /batches` | clerk | Drafts `{title, payments: [{payee, account, amount, memo?, invoice?, invoice_total?}]}` |
 | `PUT /batches/:reference` | its drafter | Replaces a draft's title and payments |
 | `POST /batches/:reference/approve` | another approver | Approves the `{revision}` that they read |
 | `POST /batches/:reference/seal` | clerk | Seals it, which starts its transmission |
@@ -81,6 +84,7 @@ Send a login's token or an API key as a bearer token. A person's key works on th
 | `GET /batches?status=&limit=&from=` | team | Lists batches. `from` is the last page's `next` |
 | `GET /batches/:reference` | team | Shows a batch, with its payments and its transmission |
 | `GET /batches/:reference/payments.csv` | team | Downloads its payments as a sheet |
+| `GET /invoices?account=&invoice=` | team | Says what's been paid of an invoice, and by which batches |
 | `POST /acknowledgments` | the bank's key | Acknowledges `{reference, total}` |
 | `POST /login` | anyone | Takes `{name, password}`, and returns a `token` |
 | `POST /logout`, `POST /password` | team | The second takes `{password, new_password}` |
@@ -91,16 +95,42 @@ Send a login's token or an API key as a bearer token. A person's key works on th
 | `PUT /people/:id/password` | admin | Sets a person's `{password}`, and ends their sessions and keys |
 | `GET /healthz` | anyone | Says whether the service is ready |
 
-Cancel a refused batch before you draft a copy of it. The service doesn't know that they're alike,
-and a retry of the old one would pay its suppliers twice.
+Cancel a refused batch before you draft a copy of it. Unless its payments name their invoices, the
+service doesn't know that they're alike, and a retry of the old one would pay its suppliers twice.
 
 A refusal is `{error, message}`. A batch has at most 10,000 payments. Every batch stays in memory,
 and writes get 507 once three quarters of the memory is in use.
 
+## Invoices
+
+A payment's `invoice` is the supplier's number for it. A part payment also gives `invoice_total`,
+the whole invoice's sum, which is otherwise the payment's amount. Two payments are for the same
+invoice if they have the same account, and their numbers match once case and everything but letters
+and digits are ignored. So `INV-007` is `inv 007`. The payee doesn't matter.
+
+A draft or a revision gets 409 `invoice_clash` if an invoice's payments, in all batches that aren't
+canceled, would give different totals (`other_total`) or add up to more than its total (`overpaid`).
+The reply has `clash_count`, the number of such invoices, and `clashes`, the first 100. Each is
+`{payment, problem, batches}`: the position from 1 of the request's first payment for that invoice,
+and the other batches that count toward it, oldest first.
+
+A lookup answers `{total, paid, pending, remaining, payments}`, or 404 `unknown_invoice` if no
+payment counts. `paid` is what transmitted and acknowledged batches pay, and `pending` is the other
+batches' share. Each payment is `{reference, status, payment, amount}`.
+
+**A supplier can still be paid twice.** The check doesn't catch:
+- A payment with no invoice, which includes all those from before this check. Each batch shows how
+  many it has, as `without_invoice`.
+- The same invoice paid to another account.
+- The same invoice under another number, such as `INV-7` for `INV-007`.
+- An invoice that was drafted after a backup, once that has been restored. NOTES.md has the other
+  limits of a restore.
+
 ## What the bank has to do
 
-- `POST /batches` takes `{reference, total, payments}`. A 2xx with `{reference, total}` means that
-  it's accepted, and a 400, 413 or 422 that it's refused.
+- `POST /batches` takes `{reference, total, payments}`, where each payment is `{payee, account,
+  amount, memo, invoice?}`. A 2xx with `{reference, total}` means that it's accepted, and a 400, 413
+  or 422 that it's refused.
 - `GET /batches/:reference` answers with `{reference, total}` if it has accepted that batch, and
   otherwise with 404 and `{"error": "unknown_reference"}`.
 
@@ -114,8 +144,8 @@ waiting.
 
 ## What's proved, and what's tested
 
-Proved, for every change that any route or job can make (src/batch_rules.stet, and the claims of
-`Batch` and `Contents`):
+Proved, for every change that any route or job can make (src/batch_rules.stet, src/invoices.stet,
+and the claims of `Batch` and `Contents`):
 - A batch starts as a draft, never moves back, and is never removed. It skips no step, except that
   an early acknowledgment takes a sealed batch that has been sent through transmitted at once.
 - It's canceled only as a draft, when approved, or when sealed with the problem `refused`. That
@@ -126,7 +156,10 @@ Proved, for every change that any route or job can make (src/batch_rules.stet, a
 - The times at which it's sealed, transmitted and acknowledged are those of the changes that did so,
   and never change.
 - Each change to its title or payments raises its revision. They and its total never change once it
-  has left draft.
+  has left draft, and that includes each invoice's number and total.
+- An invoice's payments, in all batches that aren't canceled, give one total and never add up to
+  more than it, with numbers matched as above. So once one payment covers an invoice, no other batch
+  that isn't canceled has a payment for it.
 - Its total is the exact sum of its payments. Payments are refused as too large exactly when their
   sum wouldn't fit.
 - The record of a transmission is never erased, and its count of sends never goes down.
@@ -140,6 +173,9 @@ Proved, for every change that any route or job can make (src/batch_rules.stet, a
 
 Proved of single steps:
 - The route that approves does so only for the batch and the revision that the approver named.
+- The check of a draft or a revision refuses it exactly when saving it would leave one of its
+  invoices with two totals, or overpaid. Each clash that it finds is at a payment whose invoice
+  would have that problem.
 - The bank's two calls give an acceptance exactly when the response is a 2xx with that reference and
   total. The question gives "it doesn't have it" exactly at a 404 with `unknown_reference`.
 - A try ends as `refused` only if the bank answered that try's send with a 400, a 413 or a 422.
@@ -147,7 +183,8 @@ Proved of single steps:
   the start of the transmission has succeeded. It sends the saved reference, total and payments, at
   most once in each try, after the change that counts the send, and only if the bank's latest answer
   was that it doesn't have the batch. If there was an earlier send, that answer came after the wait.
-  The HTTP client is told not to repeat or redirect a send.
+  The HTTP client is told not to repeat or redirect a send. Each payment is sent with its invoice
+  number as it was saved, and without `invoice_total`.
 - A try ends the job only if the bank said that it has the batch, the batch was already past
   `sealed`, or there's a problem that needs an operator. Nothing else removes a job, and the queue
   is told never to give one up. A job is added only for a batch that has none.
@@ -183,4 +220,8 @@ Only tested:
 - Signing in, keys, setting a lost password, who may retry a batch that isn't stuck, and which texts
   a draft or a reason may have.
 - That everyone who can sign in is listed, and that only a later admin dismisses an admin.
+- Looking up an invoice, and the count, order, positions and batches in a refusal's `clashes`.
+  src/invoice_model.tests compares them with a plain model, over generated steps and stops.
+- That drafting, revising or canceling 10,000 payments takes under two seconds with 200,000 invoices
+  saved (test/many_invoices.stet).
 - The lists, the sheet, and that an approver is shown the payments of the revision that they name.
