@@ -1,17 +1,18 @@
 # Notes
 
 ## Open questions
-- **Should there be a way to correct an invoice once one of its payments is at the bank?** We say
-  no, since the rules give none. So a wrong total stands, as when a part payment leaves out
-  `invoice_total`, and a payment that comes back from the supplier's bank still counts. The rest can
-  then be paid only with no invoice, or under another number.
+- **May someone approve a draft that they once took over, but never revised?** We say no. The
+  ticket doesn't say who may approve after a take-over, so rule 4 covers everyone who has been the
+  batch's drafter. Otherwise someone with both duties could take a draft over, write its payments,
+  let a colleague take it back, and approve them. The price is that a take-over by mistake can't be
+  undone: if every approver has had the draft, it needs a new approver, or to be drafted again.
 
 ## What must always hold
 1. The bank never accepts a batch twice, whenever the service is stopped.
 2. No byte about a batch reaches the bank until the start of its transmission is on disk.
 3. A batch only moves forward: draft, approved, sealed, transmitted, acknowledged. The one way out
    is to be canceled.
-4. Nobody approves a batch that they drafted.
+4. Nobody approves a batch that they drafted, which is one that they started or ever took over.
 5. What is paid is what was approved, including each invoice number: an approval is of the revision
    that the approver read, and a batch's contents never change once it has left draft.
 6. A batch's total is exactly the sum of its payments.
@@ -25,6 +26,9 @@
 13. An invoice's payments, in all batches that aren't canceled, give one total and never add up to
     more than it.
 14. A draft or a revision is refused for a clash only if it would break rule 13.
+15. Only a draft's present drafter can revise it.
+16. Taking over a draft changes nothing about its title, payments, total or revision, or what counts
+    toward an invoice.
 
 ## Other rules
 - Amounts are in one currency, are over zero, and have at most two places. A draft whose total would
@@ -41,10 +45,18 @@
 - `invoice_clash` comes after every other refusal of a draft or a revision. An invoice that has both
   problems gets `other_total`. A revision isn't compared with the payments that it replaces, so it
   may change a total that no other batch gives.
+- An invoice can't be corrected once one of its payments is at the bank. So a wrong total stands, as
+  when a part payment leaves out `invoice_total`, and a payment that comes back from the supplier's
+  bank still counts. The rest can then be paid only with no invoice, or under another number.
 - Two payments or batches that look alike are both paid, unless they name the same invoice.
 - An approved batch can't be edited, even before it's sealed. Cancel it, and draft another.
 - An approval outlasts its approver's dismissal, so the batch can still be sealed.
 - Each revision raises a draft's `revision`, and approving any other gets 409 `stale_revision`.
+- Any clerk may take over any draft, any number of times, and its drafter needn't agree. A take-over
+  gets 403 `not_your_duty`, 404 `unknown_reference` or 409 `wrong_status`, tested in that order. One
+  of a draft that's already yours gets 200, and changes nothing.
+- A batch's `drafter` is the clerk who has it, or had it last, and `drafted` is who started it. The
+  drafters in between aren't shown, but their approval gets 403 `own_batch` too.
 - Someone may have several duties, or none. Everyone who is signed in, but for the bank, may read
   every batch. An admin has no duties, and can't be given any.
 - An admin gets 403 for dismissing themselves or a later admin, so the latest always remains. Those
@@ -70,7 +82,7 @@
   `may_be_at_bank` unless its problem is `refused`. For that one, anyone but an operator gets 403
   `not_your_duty`. The reason has a title's rules.
 - A canceled batch keeps its contents, signatures and transmission, and can still be read and
-  downloaded. Revising, approving, sealing or retrying it gets 409 `wrong_status`.
+  downloaded. Revising, taking over, approving, sealing or retrying it gets 409 `wrong_status`.
 - An acknowledgment gets 404 `unknown_reference`, 409 `canceled`, 409 `not_sent` or 409
   `wrong_total`, tested in that order. One of a canceled batch is logged as needing an operator. A
   repeat of a right one gets 200, and changes nothing.
