@@ -108,6 +108,10 @@ the whole invoice's sum, which is otherwise the payment's amount. Two payments a
 invoice if they have the same account, and their numbers match once case and everything but letters
 and digits are ignored. So `INV-007` is `inv 007`. The payee doesn't matter.
 
+**A first part payment must give `invoice_total`.** Without it, that payment counts as the whole
+invoice, and the rest is refused. An invoice can't be corrected once one of its payments is at the
+bank.
+
 A draft or a revision gets 409 `invoice_clash` if an invoice's payments, in all batches that aren't
 canceled, would give different totals (`other_total`) or add up to more than its total (`overpaid`).
 The reply has `clash_count`, the number of such invoices, and `clashes`, the first 100. Each is
