@@ -30,7 +30,10 @@ pub type Batch {
   pub readonly status: Status = :draft,
   // Goes up each time the draft is revised, so that an approver can say which one they read.
   pub readonly revision: Int = 1,
+  // Who started it, and when. `drafter()` is who has it now.
   pub readonly drafted: Signature,
+  // The id of each clerk who has taken it over, once each, with the latest last.
+  pub readonly taken_over_by: List<Text> = [],
   pub readonly approved: Signature? = none,
   pub readonly sealed: Signature? = none,
   pub readonly transmission: Transmission? = none,
@@ -41,9 +44,10 @@ pub type Batch {
   pub readonly acknowledged_at: Moment? = none,
   pub readonly canceled: Cancellation? = none,
 }
-  // Every batch that has gone on from draft was approved, and not by its drafter.
+  // Every batch that has gone on from draft was approved, and by none of its drafters.
   claim @status is :canceled or (@approved is none) == (@status is :draft)
   claim if @approved is some(approval) { approval.by != @drafted.by }
+  claim if @approved is some(approval) { not @taken_over_by.has(approval.by) }
   // The bank hears only of sealed batches, and none gets further without it.
   claim if @transmission is not none { @status.step >= Status.sealed.step or @status is :canceled }
   claim if @status.step > Status.sealed.step { @transmission is not none }
@@ -72,25 +76,42 @@ pub fn Batch.draft(take contents: Contents, drafted: Signature) -> Batch {
   Batch { contents, drafted }
 }
 
+// The id of the clerk who has it now, or had it last.
+pub fn Batch.drafter(self) -> Text { @taken_over_by.last() else @drafted.by }
+
+pub fn Batch.has_had_drafter(self, id: Text) -> Bool { id == @drafted.by or @taken_over_by.has(id) }
+
+// The earlier drafters are remembered, since the payments may still be theirs.
+pub fn Batch.take_over(edit self, by: Text) {
+  claim succeeds == (old @status is :draft)
+  claim if succeeds { @drafter() == by }
+  claim if fails or by == (old self).drafter() { identical(self, old self) }
+
+  if @status is not :draft { fail Refusal.wrong_status(@status) }
+  if by == @drafter() { return }
+  @taken_over_by.retain(id => id != by)
+  @taken_over_by.push(by)
+}
+
 // Only the drafter may revise, or an approver could write the payments that they then approve.
 pub fn Batch.revise(edit self, by: Str, take contents: Contents) {
-  claim succeeds == (old @status is :draft and by == old @drafted.by)
+  claim succeeds == (old @status is :draft and by == (old self).drafter())
   claim if succeeds { @revision > old @revision }
 
   if @status is not :draft { fail Refusal.wrong_status(@status) }
-  if by != @drafted.by { fail Refusal.not_the_drafter }
+  if by != @drafter() { fail Refusal.not_the_drafter }
   @contents = contents
   @revision += 1
 }
 
 pub fn Batch.approve(edit self, approval: Signature, revision_read: Int) {
-  claim succeeds
-    == (old @status is :draft and approval.by != old @drafted.by and revision_read == old @revision)
+  spec is_own = approval.by == old @drafted.by or (old @taken_over_by).has(approval.by)
+  claim succeeds == (old @status is :draft and not is_own and revision_read == old @revision)
   claim if succeeds { @status is :approved and @approved == approval }
   claim @contents == old @contents
 
   if @status is not :draft { fail Refusal.wrong_status(@status) }
-  if approval.by == @drafted.by { fail Refusal.own_batch }
+  if @has_had_drafter(approval.by) { fail Refusal.own_batch }
   if revision_read != @revision { fail Refusal.stale_revision }
   @approved = approval
   @status = :approved

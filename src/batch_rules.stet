@@ -15,6 +15,8 @@ pub table Rule         | title: Literal {
   contents_fixed       | "only a draft changes, and only by its drafter"
   numbered             | "each change to a draft raises its revision"
   truly_signed         | "a clerk drafts and an approver approves, in person"
+  truly_taken_over     | "a clerk takes over a draft in person, and changes nothing else"
+  writers_remembered   | "a batch remembers everyone who has had it or written in it"
   truly_sealed         | "a clerk seals in person, and the seal never changes"
   on_banks_word        | "a batch is transmitted only on the bank's word"
   acknowledged_by_bank | "only the bank acknowledges"
@@ -63,8 +65,9 @@ pub fn Change.keeps(self, rule: Rule) -> Bool {
       signed.by == @tx.user_id and signed.at == @tx.now and may_cancel
     }
     :contents_fixed => {
-      is_revision = batch.status is :draft and @tx.user_id == earlier.drafted.by
-      batch.drafted == earlier.drafted and (is_revision or batch.contents == earlier.contents)
+      is_revision = batch.status is :draft and @tx.user_id == earlier.drafter()
+      is_unrevised = batch.contents == earlier.contents and batch.revision <= earlier.revision
+      batch.drafted == earlier.drafted and (is_revision or is_unrevised)
     }
     // An approver names the revision that they read, so no two contents may share a number.
     :numbered => (batch.status is :draft and batch.revision > earlier.revision)
@@ -74,6 +77,21 @@ pub fn Change.keeps(self, rule: Rule) -> Bool {
       if earlier.approved is not none { return batch.approved == earlier.approved }
       approval = batch.approved else return true
       approval.by == @tx.user_id and @is_by(:approver)
+    }
+    // The other rules keep the rest of a draft as it was.
+    :truly_taken_over => {
+      if batch.taken_over_by == earlier.taken_over_by { return true }
+      (earlier.status is :draft and batch.status is :draft)
+        and (batch.contents == earlier.contents and batch.revision == earlier.revision)
+        and (batch.drafter() == @tx.user_id and @is_by(:clerk))
+        and batch.taken_over_by.all(id => id == @tx.user_id or earlier.taken_over_by.has(id))
+    }
+    // A Batch claims that none of these is its approver. So nobody approves what they wrote,
+    // whoever the other rules let write.
+    :writers_remembered => {
+      is_known = @tx.user_id == batch.drafted.by or batch.taken_over_by.has(@tx.user_id)
+      (is_known or batch.contents == earlier.contents)
+        and earlier.taken_over_by.all(id => batch.taken_over_by.has(id))
     }
     :truly_sealed => {
       if not reaches(:sealed, earlier, batch) { return batch.sealed == earlier.sealed }
@@ -116,6 +134,7 @@ fn Change.may_add(self, rule: Rule, batch: Batch) -> Bool {
     :moves_forward => batch.status is :draft
     :truly_canceled => batch.canceled is none
     :truly_signed => batch.drafted.by == @tx.user_id and @is_by(:clerk)
+    :truly_taken_over => batch.taken_over_by.is_empty() and batch.drafter() == @tx.user_id
     :truly_sealed => batch.sealed is none
     :on_banks_word => batch.acceptance is none
     :truly_timed => batch.transmitted_at is none and batch.acknowledged_at is none

@@ -124,6 +124,63 @@ test "a clerk drafts and an approver approves, in person" {
   expect broken_by("di", approved("bo"), approved("di")) == rule
 }
 
+fn taken_over(take batch: Batch, clerks: [Text]) -> Batch {
+  for clerk in clerks {
+    batch.take_over(clerk) catch _ { panic("a draft can be taken over") }
+  }
+
+  batch
+}
+
+test "a draft that was taken over changes only by its present drafter" {
+  rule = "only a draft changes, and only by its drafter"
+  was = taken_over(draft(), ["di"])
+  for now in [taken_over(revised(5), ["di"]), taken_over(revised(100), ["di"])] {
+    expect may_change("di", was, now)
+    expect broken_by("ann", was, now) == rule
+    expect broken_by("di", draft(), now) == rule
+  }
+}
+
+test "a clerk takes over a draft in person, and changes nothing else" {
+  rule = "a clerk takes over a draft in person, and changes nothing else"
+  with_di = taken_over(draft(), ["di"])
+  expect may_change("di", draft(), with_di)
+  expect may_change("ann", with_di, taken_over(with_di, ["ann"]))
+  expect broken_by("ann", draft(), with_di) == rule
+  expect broken_by("bo", draft(), taken_over(draft(), ["bo"])) == rule
+  expect broken_by("di", draft(), taken_over(draft(), ["bo", "di"])) == rule
+  expect broken_by("ann", none, with_di) == rule
+  for cents in [5, 100] {
+    expect broken_by(
+      "di",
+      taken_over(draft(), ["flo", "ann", "di"]),
+      taken_over(revised(cents), ["di", "ann", "flo", "di"]),
+    ) == rule
+  }
+
+  var signed_off = copy with_di
+  signed_off.approve(signed("bo"), 1)
+  expect broken_by("di", approved(), signed_off) == rule
+  expect broken_by("di", draft(), canceled(with_di, "di")) == rule
+}
+
+test "a batch remembers everyone who has had it or written in it" {
+  rule = "a batch remembers everyone who has had it or written in it"
+  with_di = taken_over(draft(), ["di"])
+  expect broken_by("ann", with_di, draft()) == rule
+  expect broken_by("di", taken_over(with_di, ["ann"]), with_di) == rule
+}
+
+test "passing a draft back and forth doesn't make it grow" {
+  expect taken_over(draft(), ["di", "ann", "di", "ann", "di"]).taken_over_by == ["ann", "di"]
+}
+
+test "none of a batch's drafters approves it" {
+  var batch = taken_over(draft(), ["di", "flo"])
+  expect batch.approve(signed(each("ann", "di", "flo")), 1) fails :own_batch
+}
+
 test "a clerk seals in person, and the seal never changes" {
   rule = "a clerk seals in person, and the seal never changes"
   expect may_change("di", approved(), sealed(signed("di")))
