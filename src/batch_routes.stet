@@ -21,6 +21,7 @@ pub fn add_routes(edit router: http.Router<Text>) {
     group.write("PUT /batches/:reference", revise)
   })
 
+  router.write("POST /batches/:reference/take-over", take_over)
   router.write("POST /batches/:reference/approve", approve)
   router.write("POST /batches/:reference/seal", seal)
   router.write("POST /batches/:reference/retry", retry)
@@ -93,6 +94,13 @@ fn clash_refusal(state: State, reference: Str, batch: Batch) -> Response? {
   message = "An invoice would have two totals, or be paid beyond its total."
   body = Clashes { error: "invoice_clash", message, clash_count: found.size, clashes }
   http.json(409, json.encode(body))
+}
+
+fn take_over(caller: SignedIn<Text>, request: Request, reference: Str) -> Response {
+  database.write(request, caller, (state, tx) => {
+    clerk = access.sign_as(state, tx, :clerk)
+    replies.show(reference, state.step(reference, batch => batch.take_over(clerk.by)))
+  })
 }
 
 // The revision that the approver read. The drafter may have changed the payments since.

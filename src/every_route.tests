@@ -2,7 +2,9 @@
 import server/access_test { Customer }
 import server/request_search
 import server/scenarios { Peers, set_peer, wait }
-import ./office { admin, bank_caller, hire, key_for, march, send_approval, send_seal, with_server }
+import ./office {
+  admin, bank_caller, hire, key_for, march, send_approval, send_seal, send_take_over, with_server,
+}
 import ./test_bank { TestBank }
 
 with scenarios, Peers = TestBank {}
@@ -16,12 +18,14 @@ fn with_new_bank(scene: fn()) {
 fn set_up_team(name: Str) -> Customer {
   (clerk, approver) = (hire("{name}-clerk", ["clerk"]), hire("{name}-approver", ["approver"]))
   (operator, reader) = (hire("{name}-operator", ["operator"]), hire("{name}-reader", []))
+  colleague = hire("{name}-colleague", ["clerk"])
   leaver_id = office.add_person("{name}-leaver", ["clerk", "approver", "operator"])
   (boss, bank) = (admin(), bank_caller())
   body = march
     .replace("March", "{name}'s March")
     .replace(`"amount"`, "\"invoice\":\"{name}-7\",\"invoice_total\":900000.00,\"amount\"")
   references = List.filled_by(4, _ => clerk.post("/batches", body).text_at("reference"))
+  for heir in [colleague, clerk] { expect send_take_over(heir, references[0]).status() == 200 }
   expect clerk.put("/batches/{references[0]}", body).status() == 200
   for reference in references[1..] { expect send_approval(approver, reference).status() == 200 }
 
@@ -37,7 +41,7 @@ fn set_up_team(name: Str) -> Customer {
   expect operator.post("/batches/{references[3]}/retry", "").status() == 202
 
   Customer {
-    people: [clerk, approver, operator, reader, key_for("{name}-clerk")],
+    people: [clerk, colleague, approver, operator, reader, key_for("{name}-clerk")],
     staff: [boss, bank],
     staff_only: ["/people/*", "/bank-keys/*", "/acknowledgments"],
     refused: [(reader, "POST PUT /batches/*")],

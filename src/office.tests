@@ -89,6 +89,10 @@ pub fn hire_team() -> Team {
   Team { ann: key_for("ann"), bo: key_for("bo"), cy: key_for("cy") }
 }
 
+pub fn send_take_over(clerk: TestClient, reference: Str) -> Reply {
+  clerk.post("/batches/{reference}/take-over", "")
+}
+
 pub fn send_approval(approver: TestClient, reference: Str, revision: Int = 1) -> Reply {
   approver.post("/batches/{reference}/approve", json.object().put("revision", revision).finish())
 }

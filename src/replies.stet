@@ -13,6 +13,7 @@ pub data Summary is Json {
   payment_count: Int,
   without_invoice: Int,
   total: Money,
+  drafter: Text,
   drafted: Signature,
   approved: Signature?,
   sealed: Signature?,
@@ -31,6 +32,7 @@ pub fn summary(reference: Str, batch: Batch) -> Summary {
     payment_count: batch.contents.payments.size,
     without_invoice: batch.contents.payments.size - batch.contents.with_invoice,
     total: batch.contents.total,
+    drafter: batch.drafter(),
     drafted: batch.drafted,
     approved: batch.approved,
     sealed: batch.sealed,
