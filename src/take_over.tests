@@ -1,4 +1,5 @@
 // Taking over a colleague's draft.
+import tasks
 import server/scenarios { Peers, Reply, TestClient, becomes_true, wait }
 import ./office {
   add_person, admin, bank_caller, hire, hire_team, key_for, log_in, restart_after, send_approval,
@@ -130,5 +131,71 @@ test "nobody approves a draft that they have had, even once a colleague has take
     }
 
     expect send_approval(hire("bo", both), reference, 2).status() == 200
+  })
+}
+
+test "a repeated request doesn't take a draft back" {
+  with_server(() => {
+    (ann, di) = (Person("ann"), Person("di"))
+    reference = ann.draft(paying("100.00"))
+    keyed = di.client.with_header("idempotency-key", "mine")
+    first = send_take_over(keyed, reference)
+    expect ann.take_over(reference).status() == 200
+    expect send_take_over(keyed, reference).body == first.body
+    expect ann.look_at(reference).text_at("drafter") == ann.id
+  })
+}
+
+test "of clerks who take over a draft at once, just one can revise it" {
+  with_server(() => {
+    reference = Person("ann").draft(paying("100.00"))
+    clerks = ["di", "flo", "gus"].map(name => Person(name))
+    replies = simulate(only: [], () => tasks.map(clerks, 3, clerk => clerk.take_over(reference)))
+    expect replies.map(reply => reply.text_at("drafter")) == clerks.map(clerk => clerk.id)
+
+    drafter = clerks[0].look_at(reference).text_at("drafter")
+    expect clerks.any(clerk => clerk.id == drafter)
+    for clerk in clerks {
+      expect clerk.revise(reference, "90.00").status()
+        == if clerk.id == drafter { 200 } else { 403 }
+    }
+  })
+}
+
+test "a revision that races a take-over is saved before it, or not at all" {
+  with_server(() => {
+    (ann, di) = (Person("ann"), Person("di"))
+    reference = ann.draft(paying("100.00"))
+    (revised, taken) = simulate(
+      only: [],
+      () => tasks.all(() => ann.revise(reference, "90.00"), () => di.take_over(reference)),
+    )
+
+    is_saved = revised.status() == 200
+    if not is_saved { expect refusal(revised) == "403 not_the_drafter" }
+    for shown in [taken, di.look_at(reference)] {
+      expect shown.text_at("drafter") == di.id
+      expect shown.json_at("total") == if is_saved { "90.00" } else { "100.00" }
+    }
+  })
+}
+
+test "someone who takes over and approves at once does only one of them" {
+  with_server(() => {
+    (ann, di) = (Person("ann"), Person("di", ["clerk", "approver"]))
+    reference = ann.draft(paying("100.00"))
+    (taken, approved) = simulate(
+      only: [],
+      () => tasks.all(() => di.take_over(reference), () => send_approval(di.client, reference)),
+    )
+
+    shown = ann.look_at(reference)
+    if taken.status() == 200 {
+      expect refusal(approved) == "403 own_batch"
+      expect shown.text_at("status") == "draft" and shown.text_at("drafter") == di.id
+    } else {
+      expect refusal(taken) == "409 wrong_status" and approved.status() == 200
+      expect shown.text_at("status") == "approved" and shown.text_at("drafter") == ann.id
+    }
   })
 }
