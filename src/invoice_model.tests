@@ -4,8 +4,8 @@ import json { Json }
 import server/scenarios { Peers, Reply, TestClient, wait }
 import ./contents { Money }
 import ./office {
-  Stop, Team, bank_caller, hire_team, restart_after, send_approval, send_cancel, send_receipt,
-  send_seal, with_server,
+  Stop, Team, bank_caller, hire, hire_team, restart_after, send_approval, send_cancel, send_receipt,
+  send_seal, send_take_over, with_server,
 }
 import ./test_bank { TestBank }
 
@@ -48,8 +48,8 @@ fn body_of(lines: Lines) -> Text {
   `{"title":"May","payments":[` + lines.map(line => line.json()).join(",") + "]}"
 }
 
-// The model is a list of these, oldest first.
-data Saved { reference: Text, status: Text = "draft", lines: Lines }
+// The model is a list of these, oldest first. `drafter` is a position among the clerks.
+data Saved { reference: Text, status: Text = "draft", lines: Lines, drafter: Int = 0 }
 
 fn Saved.lines_toward(self, invoice: Spelling) -> List<Line> {
   @lines.filter(line => @status != "canceled" and line.is_for(invoice))
@@ -91,7 +91,7 @@ data Part is Json { reference: Text, status: Text, payment: Int, amount: Money }
 
 fn compare_lookup(reader: TestClient, model: [Saved], invoice: Spelling) {
   var parts = List<Part>(), total = 0, paid = 0, pending = 0
-  for Saved { reference, status, lines } in model {
+  for Saved { reference, status, lines, .. } in model {
     for at, line in lines {
       if status == "canceled" or not line.is_for(invoice) { continue }
       parts.push(Part { reference, status, payment: at + 1, amount: Money.units(line.cents) })
@@ -134,13 +134,20 @@ fn advance(team: Team, bank: TestClient, edit saved: Saved, is_refused: Bool) {
 type Step =
   | draft(Lines)
   | revise(u8, Lines)
+  | take_over(u8)
   | advance(u8, is_refused: Bool)
   | cancel(u8)
   | restart(Stop)
 
 type Steps = List<Step> where it.size <= 24
 
-fn take_step(team: Team, bank: TestClient, step: Step, edit model: List<Saved>) {
+fn take_step(
+  team: Team,
+  clerks: [TestClient],
+  bank: TestClient,
+  step: Step,
+  edit model: List<Saved>,
+) {
   match step {
     :draft(lines) => {
       reply = team.ann.post("/batches", body_of(lines))
@@ -150,12 +157,19 @@ fn take_step(team: Team, bank: TestClient, step: Step, edit model: List<Saved>) 
     }
     :revise(pick, lines) => {
       at = pick % model.size
-      reply = team.ann.put("/batches/{model[at].reference}", body_of(lines))
+      reply = clerks[model[at].drafter].put("/batches/{model[at].reference}", body_of(lines))
       if model[at].status != "draft" {
         expect reply.text_at("error") == "wrong_status"
       } else if was_saved(reply, lines, model[..at] + model[at + 1..]) {
         model[at].lines = lines
       }
+    }
+    :take_over(pick) => {
+      edit saved = model[pick % model.size]
+      other = 1 - saved.drafter
+      reply = send_take_over(clerks[other], saved.reference)
+      expect reply.status() == if saved.status == "draft" { 200 } else { 409 }
+      if saved.status == "draft" { saved.drafter = other }
     }
     :advance(pick, is_refused) => advance(team, bank, edit model[pick % model.size], is_refused)
     :cancel(pick) => {
@@ -183,9 +197,10 @@ test "the service agrees with a plain model of its invoices" (steps: Steps) {
   set_time_limit(5m)
   with_server(() => {
     (team, bank) = (hire_team(), bank_caller())
+    clerks = [team.ann, hire("di", ["clerk"])]
     var model = List<Saved>()
     for step in opening + steps {
-      take_step(team, bank, step, edit model)
+      take_step(team, clerks, bank, step, edit model)
       expect team.cy.get("/batches").int_at("batches.size") == model.size
       for invoice in Spelling.all { compare_lookup(team.cy, model, invoice) }
     }

@@ -5,8 +5,8 @@ import json
 import server/scenarios { Peers, Reply, TestClient, becomes_true, wait }
 import ./contents { Money }
 import ./office {
-  Stop, bank_caller, hire, restart_after, send_approval, send_cancel, send_retry, send_seal,
-  with_server,
+  Stop, add_person, bank_caller, log_in, restart_after, send_approval, send_cancel, send_retry,
+  send_seal, send_take_over, with_server,
 }
 import ./test_bank { Habit, TestBank }
 
@@ -17,12 +17,14 @@ table Person | duties: List<Text> {
   bo         | ["approver"]
   di         | ["clerk", "approver", "operator"]
   ed         | []
+  flo        | ["clerk", "approver"]
 }
 
 type Cents = Int where 1 <= it <= 1_000_000
 
 type Step =
   | revise(Person, Cents)
+  | take_over(Person)
   | approve(Person)
   | approve_first_revision(Person)
   | seal(Person, Habit)
@@ -33,7 +35,9 @@ type Step =
 
 // A batch of one payment, once the service has had time to do all that it can for it.
 data Model {
+  starter: Person,
   drafter: Person,
+  earlier_drafters: List<Person> = [],
   cents: Int = 100,
   status: Text = "draft",
   revision: Int = 1,
@@ -57,10 +61,16 @@ fn Model.apply(edit self, step: Step) -> Text? {
       @cents = cents
       @revision += 1
     }
+    :take_over(person) => {
+      if not person.duties.has("clerk") { return "not_your_duty" }
+      if @status != "draft" { return "wrong_status" }
+      @earlier_drafters.push(@drafter)
+      @drafter = person
+    }
     :approve(person) | :approve_first_revision(person) => {
       if not person.duties.has("approver") { return "not_your_duty" }
       if @status != "draft" { return "wrong_status" }
-      if person == @drafter { return "own_batch" }
+      if person == @drafter or @earlier_drafters.has(person) { return "own_batch" }
       if step is :approve_first_revision(_) and @revision > 1 { return "stale_revision" }
       @status = "approved"
     }
@@ -98,7 +108,7 @@ fn paying(cents: Int) -> Text {
     + "{Money.units(cents)}}]}"
 }
 
-data Office { people: List<TestClient>, bank: TestClient }
+data Office { ids: List<Text>, people: List<TestClient>, bank: TestClient }
 
 fn Office.client(self, person: Person) -> TestClient { @people[Int(person)] }
 
@@ -110,6 +120,7 @@ fn Office.acknowledge(self, reference: Str, cents: Int) -> Reply {
 fn Office.send(self, step: Step, reference: Str, model: Model) -> Reply {
   match step {
     :revise(person, cents) => @client(person).put("/batches/{reference}", paying(cents))
+    :take_over(person) => send_take_over(@client(person), reference)
     :approve(person) => send_approval(@client(person), reference, model.revision)
     :approve_first_revision(person) => send_approval(@client(person), reference, 1)
     :seal(person, _) => send_seal(@client(person), reference)
@@ -146,6 +157,8 @@ fn Office.compare(self, reference: Str, model: Model) {
   shown = @client(:bo).get("/batches/{reference}")
   expect shown.text_at("status") == model.status and shown.int_at("revision") == model.revision
   expect shown.json_at("total") == "{Money.units(model.cents)}"
+  expect shown.text_at("drafter") == @ids[Int(model.drafter)]
+  expect shown.text_at("drafted.by") == @ids[Int(model.starter)]
   if model.sends > 0 { expect shown.int_at("transmission.sends") == model.sends }
   for status in ["draft", "approved", "sealed", "transmitted", "acknowledged", "canceled"] {
     is_listed = @client(:bo).get("/batches?status={status}").contains(reference)
@@ -171,11 +184,12 @@ test "the service agrees with a plain model of its batches" (actions: Actions) {
   set_time_limit(5m)
   with_server(() => {
     office = Office {
-      people: Person.all.map(person => hire(person.name, person.duties)),
+      ids: Person.all.map(person => add_person(person.name, person.duties)),
+      people: Person.all.map(person => log_in(person.name)),
       bank: bank_caller(),
     }
 
-    var models = [Person.di, :ann, :ann].map(drafter => Model { drafter })
+    var models = [Person.di, :ann, :ann].map(starter => Model { starter, drafter: starter })
     references = models.map(model => {
       office.client(model.drafter).post("/batches", paying(model.cents)).text_at("reference")
     })
