@@ -1,0 +1,1 @@
+4H≥y2èÀ'#%∞C∞îb‚"m<4Á˛süˇS∂≈æ
