@@ -20,10 +20,10 @@ fn batch_of(total: Str, number: fn(Int) -> Text) -> Text {
 fn paid_in_full(name: Str) -> Text { batch_of("1.00", at => "{name}x{at}") }
 
 // Makes a call, which has to get this status in under two seconds.
-fn call(client: web.Client, method: Literal, path: Url, body: Text, status: Int) -> web.Response {
+fn call(client: web.Client, method: Literal, path: Url, body: Text?, status: Int) -> web.Response {
+  request = web.Request { method, body: if body is some(text) { :json(text) } else { :empty } }
   began = Clock.monotonic()
-  :response(response) =
-    client.send(path, web.Request { method, body: :json(body) }) else panic("there was no response")
+  :response(response) = client.send(path, request) else panic("there was no response")
   check(response.status == status, "it gets the right status")
   check(Clock.monotonic() - began < 2s, "it takes under two seconds")
   response
@@ -33,7 +33,7 @@ fn draft(clerk: web.Client, batch: Text) -> Text {
   field(call(clerk, "POST", "/batches", batch, 201), "reference")
 }
 
-fn try_full_payments(clerk: web.Client) {
+fn try_full_payments(clerk: web.Client, colleague: web.Client) {
   for n in 0..20 { _ = draft(clerk, paid_in_full("{n}")) }
   batch = paid_in_full("H")
   h = draft(clerk, batch)
@@ -51,6 +51,7 @@ fn try_full_payments(clerk: web.Client) {
 
   // This one clashes with each of the twenty batches.
   _ = call(clerk, "PUT", "/batches/{again}", batch_of("1.00", at => "{at % 20}x{at}"), 409)
+  _ = call(colleague, "POST", "/batches/{again}/take-over", none, 200)
 }
 
 fn try_part_payments(clerk: web.Client) {
@@ -68,8 +69,9 @@ fn try_part_payments(clerk: web.Client) {
 fn main() {
   url = service_url()
   running = start(url_at(bank_port()))  // Nothing is sealed, so no bank has to listen there.
-  clerk = hire(url, log_in(url, "boss"), "ann", "clerk")
-  try_full_payments(clerk)
+  admin = log_in(url, "boss")
+  clerk = hire(url, admin, "ann", "clerk")
+  try_full_payments(clerk, hire(url, admin, "di", "clerk"))
   try_part_payments(clerk)
   check(exec.stop(running, :term, 20s) is :exited(0), "it stops cleanly")
 }

@@ -42,7 +42,8 @@ fn try_service(url: Url, bank_url: Url) {
   bank_caller = client(url, field(admin.post("/bank-keys", :json(wanted_key)), "key"))
 
   batch = largest_batch()
-  reference = field(clerk.post("/batches", :json(batch)), "reference")
+  reference = field(hire(url, admin, "di", "clerk").post("/batches", :json(batch)), "reference")
+  _ = clerk.post("/batches/{reference}/take-over", :empty)
   _ = clerk.request("/batches/{reference}", web.Request { method: "PUT", body: :json(batch) })
   shown = approver.get("/batches/{reference}").json()
   check(shown.at("payments").items().count() == max_payments, "every payment is shown")
