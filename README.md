@@ -5,7 +5,8 @@ transmitted and acknowledged. A clerk drafts a batch, a second person approves i
 has sealed it the service sends it to the bank. The service may be stopped at any moment: it resumes
 by asking the bank what it has. A batch that isn't wanted can be canceled for good, until it's
 sealed or once the bank has refused it. A payment may name its invoice, which is then never paid
-beyond its total. NOTES.md has the open questions and the finer rules.
+beyond its total. Any clerk may take over a colleague's draft. NOTES.md has the open questions and
+the finer rules.
 
 ## Running it
 
@@ -76,8 +77,9 @@ again.
 | Route | Who | What |
 |-|-|-|
 | `POST /batches` | clerk | Drafts `{title, payments: [{payee, account, amount, memo?, invoice?, invoice_total?}]}` |
-| `PUT /batches/:reference` | its drafter | Replaces a draft's title and payments |
-| `POST /batches/:reference/approve` | another approver | Approves the `{revision}` that they read |
+| `PUT /batches/:reference` | its present drafter | Replaces a draft's title and payments |
+| `POST /batches/:reference/take-over` | clerk | Makes the caller a draft's drafter |
+| `POST /batches/:reference/approve` | an approver who was never its drafter | Approves the `{revision}` that they read |
 | `POST /batches/:reference/seal` | clerk | Seals it, which starts its transmission |
 | `POST /batches/:reference/retry` | operator | Has a sealed batch tried now |
 | `POST /batches/:reference/cancel` | any duty | Cancels it, with a `{reason}`. A refused one takes an operator |
@@ -100,6 +102,16 @@ service doesn't know that they're alike, and a retry of the old one would pay it
 
 A refusal is `{error, message}`. A batch has at most 10,000 payments. Every batch stays in memory,
 and writes get 507 once three quarters of the memory is in use.
+
+## Taking over a draft
+
+Only a draft's drafter can revise it. If they're away or have left, another clerk takes it over, and
+becomes its drafter in their place. The earlier one needn't agree, and may take it back. The draft
+keeps its reference, title, payments, revision and place in lists. Every batch shows `drafter`, the
+id of the clerk who has it or had it last, while `drafted` shows who started it, and when.
+
+**Nobody who has been a batch's drafter can approve it,** even if they changed nothing, and someone
+else has it now. So leave the take-over to a clerk who won't be needed as its approver.
 
 ## Invoices
 
@@ -155,8 +167,13 @@ and the claims of `Batch` and `Contents`):
 - It's canceled only as a draft, when approved, or when sealed with the problem `refused`. That
   takes an account with a duty, and an operator's if it's sealed. It keeps its contents, signatures
   and transmission, saves who canceled it and when, and never changes again.
-- It's drafted by a clerk's account, approved by a different account that is an approver's, and
-  sealed by a clerk's account. None of those signatures ever changes.
+- It's drafted by a clerk's account, approved by an approver's, and sealed by a clerk's. None of
+  those signatures ever changes.
+- The account that approves it has never been its drafter, and never changed its title or payments.
+- Only its present drafter's account changes its title, payments or revision.
+- Its drafter is at first the account that started it. That changes only while it's a draft, and
+  only to the account that makes the change, which is a clerk's. Such a change leaves it a draft
+  with the same title, payments, total and revision, so it counts the same toward each invoice.
 - The times at which it's sealed, transmitted and acknowledged are those of the changes that did so,
   and never change.
 - Each change to its title or payments raises its revision. They and its total never change once it
@@ -176,6 +193,8 @@ and the claims of `Batch` and `Contents`):
   run time, that a job which was just added is in the queue.
 
 Proved of single steps:
+- The step that takes a batch over succeeds exactly when it's a draft, and leaves the taker as its
+  drafter. It changes nothing if it's refused, or if the draft is already theirs.
 - The route that approves does so only for the batch and the revision that the approver named.
 - The check of a draft or a revision refuses it exactly when saving it would leave one of its
   invoices with two totals, or overpaid. Each clash that it finds is at a payment whose invoice
@@ -221,11 +240,13 @@ Only tested:
   other problems a failed call counts as.
 - That the routes save the payments that they're sent, accept what they should, and give the right
   refusals. src/lifecycle.tests compares them with a plain model, over generated steps and stops.
+- That a draft which was taken over keeps its place in lists, that `drafter` is shown, and that data
+  from before take-overs opens with each batch's starter as its drafter (test/old_data.stet).
 - Signing in, keys, setting a lost password, who may retry a batch that isn't stuck, and which texts
   a draft or a reason may have.
 - That everyone who can sign in is listed, and that only a later admin dismisses an admin.
 - Looking up an invoice, and the count, order, positions and batches in a refusal's `clashes`.
   src/invoice_model.tests compares them with a plain model, over generated steps and stops.
-- That drafting, revising or canceling 10,000 payments takes under two seconds with 200,000 invoices
-  saved (test/many_invoices.stet).
+- That drafting, revising, taking over or canceling 10,000 payments takes under two seconds with
+  200,000 invoices saved (test/many_invoices.stet).
 - The lists, the sheet, and that an approver is shown the payments of the revision that they name.
