@@ -160,64 +160,69 @@ waiting.
 
 ## What's proved, and what's tested
 
-Proved, for every change that any route or job can make (src/batch_rules.stet, src/invoices.stet,
-and the claims of `Batch` and `Contents`):
-- A batch starts as a draft, never moves back, and is never removed. It skips no step, except that
-  an early acknowledgment takes a sealed batch that has been sent through transmitted at once.
-- It's canceled only as a draft, when approved, or when sealed with the problem `refused`. That
-  takes an account with a duty, and an operator's if it's sealed. It keeps its contents, signatures
-  and transmission, saves who canceled it and when, and never changes again.
-- It's drafted by a clerk's account, approved by an approver's, and sealed by a clerk's. None of
-  those signatures ever changes.
+Proved of a batch, for every change that any route or job can make (src/batch_rules.stet,
+src/invoices.stet, and the claims of `Batch` and `Contents`):
+- It starts as a draft, never moves back, and is never removed. It skips no step, except that an
+  early acknowledgment takes a sealed batch that has been sent straight to acknowledged.
+- It's drafted by a clerk's account, approved by an approver's, and sealed by a clerk's. The record
+  of who took each of those steps, and when, never changes.
 - The account that approves it has never been its drafter, and never changed its title or payments.
 - Only its present drafter's account changes its title, payments or revision.
-- Its drafter is at first the account that started it. That changes only while it's a draft, and
-  only to the account that makes the change, which is a clerk's. Such a change leaves it a draft
-  with the same title, payments, total and revision, so it counts the same toward each invoice.
-- The times at which it's sealed, transmitted and acknowledged are those of the changes that did so,
-  and never change.
-- Each change to its title or payments raises its revision. They and its total never change once it
-  has left draft, and that includes each invoice's number and total.
+- Its first drafter is the account that started it. Only a draft is taken over, and only by a clerk,
+  for themselves. It stays a draft with the same title, payments, total and revision, so it counts
+  the same toward each invoice.
+- Each change to its title or payments raises its revision. Once it has left draft, its title,
+  payments and total never change, and that includes each invoice's number and total.
+- Its total is the exact sum of its payments. Payments are refused as too large exactly when their
+  sum wouldn't fit.
 - An invoice's payments, in all batches that aren't canceled, give one total and never add up to
   more than it, with numbers matched as above. So once one payment covers an invoice, no other batch
   that isn't canceled has a payment for it.
-- Its total is the exact sum of its payments. Payments are refused as too large exactly when their
-  sum wouldn't fit.
-- The record of a transmission is never erased, and its count of sends never goes down.
-- It becomes `transmitted` only with an acceptance of its own reference and total, which is saved
-  with it. Only src/bank.stet can make an acceptance.
-- It becomes `acknowledged` only in a change that's made with a team's API key, and the bank is the
-  only team that's given one.
-- Once it's stuck at `refused` or `total_differs`, only an operator sets it going again.
-- The change that seals it, or sets it going again, leaves it with a job. This rests on a check at
-  run time, that a job which was just added is in the queue.
+- It's canceled only as a draft, when approved, or when sealed with the problem `refused`. The
+  account that cancels it has a duty, and is an operator's if it's sealed. The batch saves who
+  canceled it and when, keeps everything else on record, and never changes again.
+- The change that seals it, or clears the problem `refused` or `total_differs` for a retry, leaves
+  it with a job, which is the queued work of taking it to the bank. This rests on a check at run
+  time, that a job which was just added is in the queue.
+- Only an operator clears either of those problems for a retry. That the batch isn't sent again
+  until then is only tested.
+- The record of its transmission is never erased, and its count of sends never goes down.
+- It becomes `transmitted` only with the bank's acceptance of its own reference and total, which is
+  saved with it. Only src/bank.stet can make an acceptance.
+- It becomes `acknowledged` only in a change that's made with one of the bank's keys.
+- The times shown for when it was sealed, transmitted and acknowledged are when the service took
+  those steps, and never change.
 
-Proved of single steps:
+Proved of single steps, where a try is one attempt by a job to take its batch to the bank:
 - The step that takes a batch over succeeds exactly when it's a draft, and leaves the taker as its
   drafter. It changes nothing if it's refused, or if the draft is already theirs.
 - The route that approves does so only for the batch and the revision that the approver named.
 - The check of a draft or a revision refuses it exactly when saving it would leave one of its
   invoices with two totals, or overpaid. Each clash that it finds is at a payment whose invoice
   would have that problem.
-- The bank's two calls give an acceptance exactly when the response is a 2xx with that reference and
-  total. The question gives "it doesn't have it" exactly at a 404 with `unknown_reference`.
+- The bank's answer counts as an acceptance exactly when it's a 2xx with the batch's reference and
+  total. It counts as "the bank doesn't have it" exactly when the service asked about the batch, and
+  got a 404 with `unknown_reference`.
 - A try ends as `refused` only if the bank answered that try's send with a 400, a 413 or a 422.
-- Only a batch's job calls the bank, from one function. It does so only after the change that saves
-  the start of the transmission has succeeded. It sends the saved reference, total and payments, at
-  most once in each try, after the change that counts the send, and only if the bank's latest answer
-  was that it doesn't have the batch. If there was an earlier send, that answer came after the wait.
-  The HTTP client is told not to repeat or redirect a send. Each payment is sent with its invoice
-  number as it was saved, and without `invoice_total`.
+  That no other batch is marked `refused`, which would let it be canceled, is only tested.
+- Only a batch's job calls the bank, and only after saving that the transmission has begun.
+- A try sends at most once, after saving its count of sends, and only if the bank's latest answer
+  was that it doesn't have the batch. If there was an earlier send, that answer came after the wait
+  for `BANK_SETTLE_TIME`. The HTTP client is told not to repeat or redirect a send.
+- The bank is sent the saved reference, total and payments. Each payment has its invoice number as
+  it was saved, and no `invoice_total`.
 - A try ends the job only if the bank said that it has the batch, the batch was already past
   `sealed`, or there's a problem that needs an operator. Nothing else removes a job, and the queue
   is told never to give one up. A job is added only for a batch that has none.
-- Only one step acknowledges a batch, and only the bank's route takes it, with the reference and the
-  total that it read from the request. It succeeds exactly when a batch has both, and has been sent
-  or is known to be at the bank, and isn't canceled. It changes no other batch, and a refusal
-  changes none.
+- Only the bank's route acknowledges a batch, with the reference and the total from its request.
+  That step succeeds exactly when a batch has both, isn't canceled, and has been sent or is known to
+  be at the bank. It changes no other batch, and a refusal changes none.
 
-These proofs take the libraries' word for the store, the queue, sign-in, HTTP and JSON. They don't
-show that a batch saved by an earlier release has its job.
+Where these proofs stop:
+- Looking up whether an account is a clerk, an approver or an operator is only tested. The rules
+  and the routes share that lookup, so the proofs wouldn't notice a mistake in it.
+- They take the libraries' word for the store, the queue, sign-in, HTTP and JSON.
+- They don't show that a batch saved by an earlier release has its job.
 
 Checked at run time, where a change that fails the check saves nothing:
 - Only an admin changes a duty.
