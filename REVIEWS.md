@@ -66,3 +66,65 @@ mention the first three.
   approver's dismissal, so a batch that was approved just before can still be sealed.
 - **A payee can carry text that the approver can't see,** written in variation selectors. It
   reaches the bank as it is.
+
+## 2027-01-07, of 99f3475
+
+I found two more bugs, one of which pays a batch twice. The code is as it was for the review above,
+so that one's bug is still open.
+
+### What I tried
+These ran the built service against a scripted bank.
+- A bank on HTTPS, with stalled sends cut off by a kill, SIGTERM, SIGINT or the time limit.
+- Replies that are chunked, cut short or have no length, odd receipts, and a 413 in mid-upload.
+- A restore during a send, and after a dismissal. Each backup was a copy of the stopped service's
+  `DATA`, since this toolchain leaves out Stet's own backups.
+- Failing writes, a pause of 70 s and 40 kills in a row during sends, and a log that nobody reads.
+- A dismissal, lost duty, revoked key, take-over or approval while a revision was being uploaded.
+- Repeats on the routes for people and keys, revoking others' keys, odd settings, and README.md's
+  example.
+- 12,000 sealed batches through an outage and a kill, paging through them across a restart, and
+  lists of 200 batches with 10,000 payments each.
+
+### Bug: after a restore, a batch that the bank is still working on is paid twice
+**Input.** Leave `BANK_SETTLE_TIME` at `1m`. The bank takes 15 s to accept a batch, answers lookups
+truthfully, and doesn't drop repeats, all of which README.md allows.
+1. While the bank answers 503, draft, approve and seal 100.00 for `INV-1`.
+2. Stop the service, and back up `DATA`. Bring the bank back, and start the service.
+3. A second after the bank has received the batch, kill the service.
+4. Two seconds later, restore the backup and start the service.
+
+**Right answer.** The bank accepts the batch once. That's SPEC.md's promise and NOTES.md's rule 1,
+and this bank meets README.md's terms for it. NOTES.md lists what a restore breaks, such as rules 11
+and 12, but not rule 1, and nothing says to wait before starting restored data.
+
+**What it did.** It sent the batch again as it started, 3 s after the first send, and the bank paid
+200.00. The batch showed `transmitted`, with `sends` 1 and no problem, and the invoice showed 100.00
+paid. Both acknowledgments got 200, and the log said nothing of it.
+
+It also paid twice from a backup in which the batch was `approved`, once that was sealed again. And
+it did with `BANK_SETTLE_TIME=3m`, a bank that took 150 s behind a gateway's 504, and a restore two
+minutes after the kill. It paid once with no restore, or with one made after the bank had finished.
+
+### Bug, minor: some repeated writes get 409 in place of the first response
+**Input.** As the admin, send `POST /people` twice, each time with `idempotency-key: hire-ed` and
+`{"name": "ed", "password": "a long password", "duties": ["clerk"]}`.
+
+**Right answer.** 201 with ed's id, both times. README.md says that a write which repeats its key
+"gets the first response again", and names no exception.
+
+**What it did.** The repeat got 409 `already_done`, with no id. So did repeats of
+`PUT /people/:id/password`, `POST /keys` and `POST /bank-keys`. ed was added only once.
+
+### For the owner to decide
+I saw each of these. They look deliberate, but could hurt someone. Only the last is in NOTES.md.
+- **A restore lets people back in.** An approver who was dismissed after the backup could log in
+  again, and approved a batch. A revoked key of the bank's worked again too.
+- **An acknowledgment with an extra field gets 400,** as with `paid_at`, and its batch stays
+  `transmitted`. The bank's receipts may have extra fields.
+- **A reply that's slightly off leaves a batch `sealed`,** and it's tried over and over.
+  - On HTTPS, replies with no length that end without TLS's close_notify give `no_answer`. The batch
+    is never sent, and can't be canceled. The same bank works on HTTP.
+  - A receipt whose total is 0.30000000000000004 for 0.30 gives `unclear_answer`, though the batch
+    is paid, and an acknowledgment of that total gets 400.
+- **A few calls that hang hold up good batches.** With 24 batches whose lookups hung, a new batch
+  waited 55 s, at a bank that answered for it at once.
