@@ -19,6 +19,8 @@ pub shared data TestBank {
   denies_until: MonotonicTime? = none,
   // How much longer each reply takes than its habit says.
   lag: Duration = 0s,
+  // How long it works on a batch that it accepts, before it replies or admits to having it.
+  time_to_accept: Duration = 0s,
   // When each call that's under way will be answered.
   replies_due: List<MonotonicTime> = [],
   most_calls_at_once: Int = 0,
@@ -27,6 +29,8 @@ pub shared data TestBank {
 pub fn TestBank.set_habit(edit self, habit: Habit) { @habit = habit }
 
 pub fn TestBank.set_lag(edit self, lag: Duration) { @lag = lag }
+
+pub fn TestBank.set_time_to_accept(edit self, time: Duration) { @time_to_accept = time }
 
 pub fn TestBank.forget_everything(edit self) { self = TestBank {} }
 
@@ -47,19 +51,20 @@ fn TestBank.receive(edit self, order: Order) -> FakeResponse {
   if @habit is :loses { return hang_up }
   if @habit is :refuses { return FakeResponse { status: 422 } }
   @accepted[order.reference] = order
-  @accepted_at[order.reference] = Clock.monotonic()
+  @accepted_at[order.reference] = Clock.monotonic() + @time_to_accept
   if @habit is :slow_to_file {
     @denies_until = Clock.monotonic() + 50s
     return hang_up
   }
 
-  delay_ms = if @habit is :slow_to_reply { 15_000 } else { 0 }
+  delay_ms = if @habit is :slow_to_reply { 15_000 } else { @time_to_accept.ms() }
   FakeResponse { status: 201, body: receipt_for(order), delay_ms }
 }
 
 fn TestBank.look_up(self, reference: Str) -> FakeResponse {
   is_filing = @denies_until is some(time) and Clock.monotonic() < time
-  if @accepted.get(reference) is some(order) and not is_filing {
+  is_accepting = @accepted_at.get(reference) is some(time) and Clock.monotonic() < time
+  if @accepted.get(reference) is some(order) and not is_filing and not is_accepting {
     return FakeResponse { body: receipt_for(order) }
   }
 
