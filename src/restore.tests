@@ -1,7 +1,11 @@
 // Starting on a backup, which knows nothing of the sends that came after it.
 import io
-import server/scenarios { Peers, becomes_true, kill, send_sigterm, set_peer, start, wait }
-import ./office { hire_team, send_seal, with_server }
+import server/scenarios {
+  Peers, becomes_true, kill, move_clock, send_sigterm, set_peer, start, wait,
+}
+import ./office {
+  Stop, Team, hire_team, restart_after, send_approval, send_retry, send_seal, with_server,
+}
 import ./test_bank { TestBank }
 
 with scenarios, Peers = TestBank {}
@@ -47,5 +51,73 @@ test "a batch that the bank is still accepting isn't sent again after a restore"
     if not is_sealed { expect send_seal(team.ann, reference).status() == 200 }
     expect becomes_true(70s, () => team.status_of(reference) == "transmitted")
     expect Peers.received == 1 and team.look_at(reference).int_at("transmission.sends") == 0
+  })
+}
+
+type Stage = draft | approved | sealed | refused
+
+fn batch_at(stage: Stage, team: Team) -> Text {
+  set_peer("bank", if stage is :sealed { :down } else { :ok }, optional: true)
+  Peers.set_habit(:refuses)
+  reference = match stage {
+    :draft => team.drafted()
+    :approved => team.approved()
+    :sealed | :refused => team.sealed()
+  }
+
+  wait(1s)
+  Peers.set_habit(:prompt)
+  reference
+}
+
+// Takes whichever of these steps the batch still needs.
+fn push_to_bank(team: Team, reference: Str) {
+  _ = send_approval(team.bo, reference)
+  _ = send_seal(team.ann, reference)
+  _ = send_retry(team.cy, reference)
+}
+
+// Each is within the test's BANK_SETTLE_TIME.
+type Seconds = Int where 0 <= it <= 19
+type Hours = Int where -2 <= it <= 2
+
+// What happens between a restore and the team's next look at the batch.
+type Event = pause(Seconds) | stop(Stop) | date_jumps(Hours) | another_draft
+type Events = List<Event> where it.size <= 4
+
+test "a batch is paid once, whatever its backup says and whatever follows the restore" (
+  stage: Stage,
+  time_to_accept: Seconds,
+  lag: Seconds,
+  events: Events,
+) {
+  set_time_limit(5m)
+  office.with_settings(["BANK_SETTLE_TIME=20s"], () => {
+    team = hire_team()
+    reference = batch_at(stage, team)
+    backup = back_up()
+
+    set_peer("bank", :ok)
+    Peers.set_time_to_accept(each(1s * time_to_accept, 20s))
+    Peers.set_lag(1s * lag)  // So an answer can be out of date by the time that it arrives.
+    start([])
+    push_to_bank(team, reference)
+    expect becomes_true(2m, () => Peers.accepted.has(reference))
+    received = Peers.received
+    kill()
+
+    start_on(backup)
+    for event in events {
+      match event {
+        :pause(seconds) => wait(1s * seconds)
+        :stop(how) => restart_after(how)
+        :date_jumps(hours) => move_clock(1h * hours)
+        :another_draft => _ = team.drafted()
+      }
+    }
+
+    push_to_bank(team, reference)
+    expect becomes_true(2m, () => team.status_of(reference) == "transmitted")
+    expect Peers.received == received
   })
 }
