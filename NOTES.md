@@ -8,7 +8,8 @@
   undone: if every approver has had the draft, it needs a new approver, or to be drafted again.
 
 ## What must always hold
-1. The bank never accepts a batch twice, whenever the service is stopped.
+1. A truthful bank that keeps within `BANK_SETTLE_TIME` never accepts a batch twice, whenever the
+   service is stopped, and even across a restore.
 2. No byte about a batch reaches the bank until the start of its transmission is on disk.
 3. A batch only moves forward: draft, approved, sealed, transmitted, acknowledged. The one way out
    is to be canceled.
@@ -70,9 +71,9 @@
   last try failed. After `no_answer`, `unclear_answer` or `not_authorized`, the service tries again
   by itself, with waits that grow to ten minutes. After `refused` or `total_differs`, it waits for
   an operator.
-- A retry by hand doesn't skip the question to the bank, or the wait after an earlier send. It gets
-  409 unless the batch is `sealed`. If a try is under way, the next begins as soon as that fails,
-  unless it ends in `refused` or `total_differs`.
+- A retry by hand doesn't skip the question to the bank, or the wait after a start or an earlier
+  send. It gets 409 unless the batch is `sealed`. If a try is under way, the next begins as soon as
+  that fails, unless it ends in `refused` or `total_differs`.
 - Calls to the bank go in the order that they're ready, eight at a time, even while it's failing. So
   a new batch waits behind other batches' calls, but not behind their wait for `BANK_SETTLE_TIME`.
   With over 200 waiting there's less room for the rest, and with 208 there's none until one ends.

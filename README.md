@@ -53,6 +53,12 @@ in the middle of a send. It doesn't acknowledge by itself, so the last call here
     get '/invoices?account=GB29NWBK60161331926819&invoice=inv7' $bo
     post /acknowledgments '{"reference": "'$ref'", "total": 1200.50}' $bank
 
+**After every start, older batches wait for `BANK_SETTLE_TIME`.** The data may be a backup from
+before a send that the bank is still working on. So a batch that was already saved, in any status,
+isn't sent until that time has passed since the start, and the bank has then said that it doesn't
+have it. One that's drafted since the start goes at once. Stop the service before you start another
+on a copy of its data.
+
 An earlier release may not open this one's data, so keep a backup if you may go back to it.
 
 ## Handing over to a new admin
@@ -208,7 +214,8 @@ Proved of single steps, where a try is one attempt by a job to take its batch to
 - Only a batch's job calls the bank, and only after saving that the transmission has begun.
 - A try sends at most once, after saving its count of sends, and only if the bank's latest answer
   was that it doesn't have the batch. If there was an earlier send, that answer came after the wait
-  for `BANK_SETTLE_TIME`. The HTTP client is told not to repeat or redirect a send.
+  for `BANK_SETTLE_TIME`. Otherwise the bank was asked after any wait that the service's start put
+  on the batch. The HTTP client is told not to repeat or redirect a send.
 - The bank is sent the saved reference, total and payments. Each payment has its invoice number as
   it was saved, and no `invoice_total`.
 - A try ends the job only if the bank said that it has the batch, the batch was already past
@@ -232,9 +239,10 @@ Checked at run time, where a change that fails the check saves nothing:
 
 Only tested:
 - That the bank never accepts a batch twice, and gets each sealed batch in the end. This is tried
-  with SIGTERM, kills, power cuts, disk faults, lost replies, a stalled network and a late bank. It
-  holds only if the bank answers truthfully and keeps within `BANK_SETTLE_TIME`, and the queue runs
-  each job, one try at a time.
+  with SIGTERM, kills, power cuts, restores, disk faults, lost replies, a stalled network and a late
+  bank. It holds only if the bank answers truthfully and keeps within `BANK_SETTLE_TIME`, and the
+  queue runs each job, one try at a time.
+- Which batches wait after a start, and for how long.
 - That the bank never has or gets a batch that's canceled, on the same terms. Cancels are tried in
   the midst of sends, retries and stops.
 - That the saves are on disk before the bank is called, and that the wait lasts its full time.

@@ -116,6 +116,27 @@ test "nor do 200 of them, even at a bank that's nearly too slow to answer" {
   check_backlog(200, cause, lag)
 }
 
+test "nor do 200 that have never been sent, and are held after a start" {
+  set_time_limit(5m)
+  office.with_server(() => {
+    team = hire_team()
+    set_peer("bank", :stall)
+    references = List.filled_by(200, _ => team.sealed())
+    kill()
+    set_peer("bank", :ok)
+    Peers.set_lag(10ms)
+    started_at = Clock.monotonic()
+    start([])
+
+    fresh = team.sealed()
+    wait(2s)
+    expect Peers.accepted.keys() == [fresh]
+    wait(1m)
+    for reference in references { expect accepted_at(reference) >= started_at + 1m }
+    expect Peers.received == 201 and Peers.most_calls_at_once <= 8
+  })
+}
+
 test "batches that fail while 200 wait don't leave a new one without a place" {
   set_time_limit(5m)
   office.with_settings(["BANK_SETTLE_TIME=2h"], () => {

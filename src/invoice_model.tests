@@ -1,7 +1,7 @@
 // Takes generated steps on the service and on a plain model of the rules for invoices, and compares
 // them after each one. The model keeps no index, and goes through every payment every time.
 import json { Json }
-import server/scenarios { Peers, Reply, TestClient, wait }
+import server/scenarios { Peers, Reply, TestClient, becomes_true, wait }
 import ./contents { Money }
 import ./office {
   Stop, Team, bank_caller, hire, hire_team, restart_after, send_approval, send_cancel, send_receipt,
@@ -122,7 +122,9 @@ fn advance(team: Team, bank: TestClient, edit saved: Saved, is_refused: Bool) {
     saved.status = "approved"
   } else if saved.status == "approved" {
     Peers.set_habit(if is_refused { :refuses } else { :prompt })
+    received = Peers.received
     _ = send_seal(team.ann, saved.reference)
+    expect becomes_true(62s, () => Peers.received == received + 1)  // A restart holds it.
     wait(2s)
     saved.status = if is_refused { "sealed" } else { "transmitted" }
   } else if saved.status is "sealed" | "transmitted" {

@@ -121,3 +121,24 @@ test "a batch is paid once, whatever its backup says and whatever follows the re
     expect Peers.received == received
   })
 }
+
+test "a start holds the batches that it finds for BANK_SETTLE_TIME, and no others" {
+  with_server(() => {
+    team = hire_team()
+    (a, b) = (team.approved(), team.approved())
+    send_sigterm()
+    move_clock(each(0s, -2h, 2h))
+    started_at = Clock.monotonic()
+    start([])
+
+    expect send_seal(team.ann, a).status() == 200
+    c = team.sealed()
+    expect becomes_true(2s, () => Peers.accepted.has(c))
+    expect send_retry(team.cy, a).status() == 202
+
+    wait(70s)
+    expect Peers.accepted_at.get(a) is some(time) and 60s <= time - started_at <= 62s
+    expect send_seal(team.ann, b).status() == 200
+    expect becomes_true(2s, () => Peers.accepted.has(b)) and Peers.received == 3
+  })
+}

@@ -88,7 +88,7 @@ test "a draft passes from clerk to clerk, and goes on to the bank" {
     for clerk in [flo, ann] { expect refusal(clerk.take_over(a)) == "409 wrong_status" }
     expect refusal(cy.take_over(a)) == "403 not_your_duty"
     expect send_seal(flo.client, a).status() == 200
-    expect becomes_true(5s, () => cy.look_at(a).text_at("status") == "transmitted")
+    expect becomes_true(65s, () => cy.look_at(a).text_at("status") == "transmitted")
     wait(1h)
     expect Peers.received == 1 and Peers.accepted.get(a)?.total == 95.00
     expect cy.look_at(a).text_at("drafter") == ann.id

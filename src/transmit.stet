@@ -11,6 +11,7 @@ import server/saved_state { Tx }
 import ./bank { Acceptance, Bank, Problem }
 import ./batch { Batch, Status }
 import ./contents { Contents, Money }
+import ./hold { Hold }
 import ./state { database, State }
 
 // Each job's value, and its owner, is a batch's reference.
@@ -63,9 +64,9 @@ shared port Turns = semaphore.Semaphore
 
 // Transmits batches until the server stops. `settle_time` is the longest that the bank may take to
 // act on a request, once the service has stopped sending it.
-pub fn run(bank: Bank, settle_time: Duration) {
+pub fn run(bank: Bank, settle_time: Duration, hold: Hold) {
   claim before jobs.Queue.run(options: options) { options.give_up is :not_ever }
-  claim before deliver(_, time, _) { time == settle_time }
+  claim before deliver(_, time, given, _) { time == settle_time and given == hold }
 
   // Each call to the bank has a time limit. One on the try would count its time in line too, and
   // behind a long line, no resend would ever finish.
@@ -78,7 +79,13 @@ pub fn run(bank: Bank, settle_time: Duration) {
   // The pace isn't :one_peer, which may run fewer tries while some fail, and would count those that
   // are only waiting.
   with Turns = semaphore.Semaphore.new(max_calls_at_once) {
-    Queue {}.run(database, :exact, job => try_once(bank, settle_time, job.value), finish, options)
+    Queue {}.run(
+      database,
+      :exact,
+      job => try_once(bank, settle_time, hold, job.value),
+      finish,
+      options,
+    )
   }
 }
 
@@ -87,23 +94,23 @@ type Outcome = accepted(Acceptance) | overtaken | stuck(LastingProblem)
 type LastingProblem = Problem where it.needs_a_person
 
 // This fails, and so is tried again, at any problem that doesn't need a person.
-fn try_once(bank: Bank, settle_time: Duration, reference: Str) -> Outcome {
+fn try_once(bank: Bank, settle_time: Duration, hold: Hold, reference: Str) -> Outcome {
   claim deliver.calls.size <= 1
   claim if succeeds {
     (result is :stuck(problem) and problem.needs_a_person)
-      or any deliver(_, _, tried) returned outcome { tried == reference and outcome == result }
+      or any deliver(_, _, _, tried) returned outcome { tried == reference and outcome == result }
   }
 
   claim if succeeds and result is :stuck(:refused) { deliver failed Problem.refused }
 
-  deliver(bank, settle_time, reference) catch Problem(problem) {
+  deliver(bank, settle_time, hold, reference) catch Problem(problem) {
     if problem.needs_a_person { return :stuck(problem) }
     note_problem(reference, problem)
     fail error.other("batch {reference} wasn't transmitted: {problem}")
   }
 }
 
-fn deliver(bank: Bank, settle_time: Duration, reference: Str) -> Outcome {
+fn deliver(bank: Bank, settle_time: Duration, hold: Hold, reference: Str) -> Outcome {
   // It's done only once the bank has said that it has this batch, in this try or before it.
   claim if succeeds {
     match result {
@@ -142,16 +149,30 @@ fn deliver(bank: Bank, settle_time: Duration, reference: Str) -> Outcome {
     }
   }
 
+  // Otherwise the bank was asked after any hold on the batch had run out.
+  claim before count_send(_, earlier_sends) {
+    if earlier_sends == 0 {
+      any Hold.time_left(asked, held) returned left {
+        asked == hold and held == reference and (left == 0s or wait_for(left) returned _)
+      }
+        and after Hold.time_left(_, _) returned _ { Bank.look_up(_, reference, _) returned none }
+        and after wait_for(_) returned _ { Bank.look_up(_, reference, _) returned none }
+    }
+  }
+
   batch = in_turn(() => begin(reference))
   if batch.status is not :sealed { return :overtaken }
+
+  // An answer may be as old as its question, so it won't do if the hold only ends meanwhile.
+  is_held = hold.time_left(reference) > 0s
 
   // This asks before the first send too, since a backup may have been restored from before it.
   if in_turn(() => bank.look_up(reference, batch.total)) is some(word) { return :accepted(word) }
 
   // An earlier send may still be on its way, or in a queue at the bank. The wait starts afresh at
   // each try, and isn't worked out from a saved time, because the date can jump.
-  if batch.sends > 0 {
-    wait_for(settle_time)
+  if batch.sends > 0 or is_held {
+    wait_for(if batch.sends > 0 { settle_time } else { hold.time_left(reference) })
     if in_turn(() => bank.look_up(reference, batch.total)) is some(word) { return :accepted(word) }
   }
 
