@@ -79,6 +79,11 @@ pub const march = """
     \{"payee":"Bolt, Nut & Co","account":"00123456","amount":50.25}]}
   """
 
+pub const for_invoice = """
+  \{"title":"April","payments":[
+    \{"payee":"Acme Ltd","account":"GB29NWBK60161331926819","amount":100.00,"invoice":"INV-1"}]}
+  """
+
 // Ann is a clerk, Bo an approver and Cy an operator. Each signs in with a key.
 pub data Team { ann: TestClient, bo: TestClient, cy: TestClient }
 
@@ -113,12 +118,12 @@ pub fn send_receipt(bank: TestClient, reference: Str, total: Str = "1250.75") ->
   bank.post("/acknowledgments", "\{\"reference\":\"{reference}\",\"total\":{total}\}")
 }
 
-// Each of these takes March's payments as far as its name says, and returns the reference.
-pub fn Team.drafted(self) -> Text { @ann.post("/batches", march).text_at("reference") }
+// Each of these takes a batch as far as its name says, and returns the reference.
+pub fn Team.drafted(self, batch: Str = march) -> Text { @ann.post("/batches", batch).text_at("reference") }
 
-pub fn Team.approved(self) -> Text { send_approval(@bo, @drafted()).text_at("reference") }
+pub fn Team.approved(self, batch: Str = march) -> Text { send_approval(@bo, @drafted(batch)).text_at("reference") }
 
-pub fn Team.sealed(self) -> Text { send_seal(@ann, @approved()).text_at("reference") }
+pub fn Team.sealed(self, batch: Str = march) -> Text { send_seal(@ann, @approved(batch)).text_at("reference") }
 
 pub fn Team.look_at(self, reference: Str) -> Reply { @cy.get("/batches/{reference}") }
 

@@ -1,0 +1,114 @@
+// Banks that are slow, but keep within BANK_SETTLE_TIME. A scene's own bank only ever sees whole
+// requests, so some of these play one at the level of bytes.
+import json
+import net
+import server/scenarios { Peers, becomes_true, set_peer, wait }
+import ./office { Team, for_invoice, hire_team, send_cancel, with_server }
+import ./test_bank { TestBank }
+
+with scenarios, Peers = TestBank {}
+
+test "a batch that the bank takes 25 seconds to refuse is refused, and can be canceled" {
+  with_server(() => {
+    team = hire_team()
+    Peers.set_habit(:refuses)
+    Peers.set_lag(25s)
+    reference = team.sealed(for_invoice)
+    wait(51s)
+    shown = team.look_at(reference)
+    expect shown.text_at("transmission.problem") == "refused"
+    expect shown.int_at("transmission.sends") == 1
+    expect send_cancel(team.cy, reference).status() == 200
+    expect team.ann.post("/batches", for_invoice).status() == 201
+  })
+}
+
+fn was_sent_once(team: Team, reference: Str) -> Bool {
+  shown = team.look_at(reference)
+  shown.text_at("status") == "transmitted" and shown.int_at("transmission.sends") == 1
+}
+
+test "a batch gets to a bank that takes 25 seconds to answer" {
+  with_server(() => {
+    team = hire_team()
+    Peers.set_lag(25s)
+    reference = team.sealed()
+    wait(51s)
+    expect was_sent_once(team, reference)
+  })
+}
+
+const bank_port: net.Port = 9000
+
+// Runs a scene that takes the bank's calls itself, from the listener that it's given.
+fn as_the_bank(settle_time: Duration, scene: fn(net.Conn)) {
+  settings = ["BANK_URL=http://127.0.0.1:{bank_port}", "BANK_SETTLE_TIME={settle_time.seconds()}s"]
+  office.with_settings([settings[0], settings[1]], () => {
+    :ok(listener) = Net.listen("127.0.0.1", bank_port) else panic("the bank's port is in use")
+    scene(listener)
+  })
+}
+
+// Each payment is 1.00, and about 370 bytes long.
+fn large_batch(count: Int) -> Text {
+  text = "a".repeat(140)
+  payment = json.object().put("payee", text).put("memo", text).put("amount", 1)
+  payments = List.filled(count, payment.put("account", "GB29NWBK60161331926819").finish())
+  `{"title":"Big","payments":[` + payments.join(",") + "]}"
+}
+
+fn next_call(listener: net.Conn) -> net.Conn {
+  :ok(call) = Net.accept(listener) else panic("the bank wasn't called")
+  call
+}
+
+// Reads a whole request, and takes this long over each byte.
+fn read_request(call: net.Conn, method: Str, time_per_byte: Duration = 0s) {
+  var received = List<u8>()
+  while not received.ends_with(if method == "GET" { "\r\n\r\n" } else { "]}" }) {
+    :ok(count) = Net.read(call, edit received, 12_500) else panic("the service hung up")
+    wait(time_per_byte * count)
+  }
+
+  expect received.starts_with(method)
+}
+
+fn response(status: Int, body: Str) -> Text {
+  "HTTP/1.1 {status} X\r\nconnection: close\r\ncontent-length: {body.size}\r\n\r\n{body}"
+}
+
+const denial = response(404, `{"error":"unknown_reference"}`)
+
+fn receipt(reference: Str, total: Int) -> Text {
+  response(201, json.object().put("reference", reference).put("total", total).finish())
+}
+
+test "10,000 payments get to a bank that reads 125,000 bytes a second" {
+  set_time_limit(5m)
+  as_the_bank(1m, listener => {
+    team = hire_team()
+    reference = team.sealed(large_batch(10_000))
+    question = next_call(listener)
+    read_request(question, "GET")
+    _ = Net.write(question, denial)
+
+    send = next_call(listener)
+    read_request(send, "POST", 8us)
+    _ = Net.write(send, receipt(reference, 10_000))
+    wait(1s)
+    expect was_sent_once(team, reference)
+  })
+}
+
+test "a call that's never answered ends after BANK_SETTLE_TIME, or 20 seconds if that's longer" {
+  (setting, limit) = each(("1m", 1m), ("3s", 20s), ("5m", 5m))
+  office.with_settings(["BANK_SETTLE_TIME={setting}"], () => {
+    team = hire_team()
+    set_peer("bank", :stall)
+    reference = team.sealed()
+    wait(limit - 100ms)
+    expect not team.look_at(reference).contains("problem")
+    wait(1s)
+    expect team.look_at(reference).text_at("transmission.problem") == "no_answer"
+  })
+}
