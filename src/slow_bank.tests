@@ -112,3 +112,40 @@ test "a call that's never answered ends after BANK_SETTLE_TIME, or 20 seconds if
     expect team.look_at(reference).text_at("transmission.problem") == "no_answer"
   })
 }
+
+// Where in a call the bank goes silent. The HTTP client can have a limit of its own for each.
+type Point = before_reading | before_answering | in_headers | in_body
+data Silence { at: Point, time: Duration }
+
+fn answer(listener: net.Conn, method: Str, reply: Str, silence: Silence) {
+  call = next_call(listener)
+  if silence.at is :before_reading { wait(silence.time) }
+  read_request(call, method)
+  split = match silence.at {
+    :before_reading | :before_answering => 0
+    :in_headers => 20
+    :in_body => reply.size - 1
+  }
+
+  _ = Net.write(call, reply[..split])
+  if silence.at is not :before_reading { wait(silence.time) }
+  expect Net.write(call, reply[split..]) is :sent
+}
+
+type Seconds = Int where 1 <= it <= 300
+
+test "no call is cut off within BANK_SETTLE_TIME, wherever the bank goes silent" (
+  seconds: Seconds,
+) {
+  set_time_limit(5m)
+  settle_time = each(1s * seconds, 1m)
+  silence = Silence { at: each(Point.all), time: max(settle_time, 20s) - 100ms }
+  as_the_bank(settle_time, listener => {
+    team = hire_team()
+    reference = team.sealed(large_batch(600))  // This is too large for the network's buffers.
+    answer(listener, "GET", denial, silence)
+    answer(listener, "POST", receipt(reference, 600), silence)
+    wait(1s)
+    expect was_sent_once(team, reference)
+  })
+}
