@@ -30,6 +30,7 @@
 15. Only a draft's present drafter can revise it.
 16. Taking over a draft changes nothing about its title, payments, total or revision, or what counts
     toward an invoice.
+17. No call to the bank times out before `BANK_SETTLE_TIME` has passed.
 
 ## Other rules
 - Amounts are in one currency, are over zero, and have at most two places. A draft whose total would
@@ -77,6 +78,8 @@
 - Calls to the bank go in the order that they're ready, eight at a time, even while it's failing. So
   a new batch waits behind other batches' calls, but not behind their wait for `BANK_SETTLE_TIME`.
   With over 200 waiting there's less room for the rest, and with 208 there's none until one ends.
+- The HTTP client allows a TLS handshake 25 seconds at most. A call then connects again within its
+  own time, so a bank whose every handshake takes longer is never reached.
 - A batch is never sent if the bank has its reference with another total (`total_differs`).
 - A cancel by someone with no duty gets 403 `not_your_duty`, whatever the batch. Otherwise a
   transmitted, acknowledged or canceled batch gets 409 `wrong_status`, and a sealed one gets 409

@@ -161,8 +161,9 @@ The service asks before every send. If it has sent the batch before, it also wai
 as an `idempotency-key` too, but the bank needn't drop repeats. Whatever hasn't left this machine
 when a send is cut off is dropped, even if the service is killed.
 
-The bank gets at most eight calls at once. A batch that's waiting holds up no other, with up to 200
-waiting.
+Each call, with its upload, may take `BANK_SETTLE_TIME`, or 20 seconds if that's longer. It then
+times out as `no_answer`. The bank gets at most eight calls at once, so calls that hang can delay
+other batches. A batch that's waiting holds up no other, with up to 200 waiting.
 
 ## What's proved, and what's tested
 
@@ -246,6 +247,7 @@ Only tested:
 - That the bank never has or gets a batch that's canceled, on the same terms. Cancels are tried in
   the midst of sends, retries and stops.
 - That the saves are on disk before the bank is called, and that the wait lasts its full time.
+- That each call to the bank gets its full time, wherever the bank pauses, and then times out.
 - That each connection to the bank drops what it hasn't delivered when the service is killed.
 - That waiting batches hold up no other, and that the bank gets at most eight calls at once.
 - That a try follows an operator's retry.

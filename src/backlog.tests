@@ -143,7 +143,7 @@ test "batches that fail while 200 wait don't leave a new one without a place" {
     team = hire_team()
     _ = retry_all(team, refused_batches(team, 200))
     wait(5s)
-    set_peer("bank", :stall)
+    scenarios.set_peer_behavior("bank", scenarios.Behavior { response: :drop, delay: 20s })
     failing = List.filled_by(30, _ => team.sealed())
     wait(9m)
     set_peer("bank", :ok)

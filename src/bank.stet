@@ -53,16 +53,21 @@ pub type Acceptance { pub readonly reference: Text, pub readonly total: Money }
 pub Acceptance is store.Row
 pub Acceptance is Equal
 
-const call_timeout = 20s
+const min_call_time = 20s
 
-pub type Bank { api: web.Client }
+// The HTTP client stops an upload this long before its timeout.
+const upload_margin = 250ms
 
-pub fn Bank.new(take api: web.Client) -> Bank {
-  Bank { api: web.Client { ..api, timeout: call_timeout } }
+pub type Bank { api: web.Client, call_timeout: Duration }
+
+pub fn Bank.new(take api: web.Client, settle_time: Duration) -> Bank {
+  call_timeout = max(settle_time, min_call_time) + upload_margin
+  network = web.Network { connect_timeout: call_timeout }  // so that a handshake gets all it can
+  Bank { api: web.Client { ..api, network }, call_timeout }
 }
 
-pub fn from_settings() -> Bank {
-  Bank.new(web.from_env(url: "BANK_URL", bearer: "BANK_TOKEN"))
+pub fn from_settings(settle_time: Duration) -> Bank {
+  Bank.new(web.from_env(url: "BANK_URL", bearer: "BANK_TOKEN"), settle_time)
 }
 
 // Whether the latest call was answered with a receipt for this batch.
@@ -104,7 +109,7 @@ pub fn Bank.look_up(self, reference: Str, total: Money) -> Acceptance? {
   claim before web.Client.send(_, _, request) { request.method == "GET" }
 
   question = web.Request { headers: [("cache-control", "no-cache")] }
-  response = response_to(@api.send("/batches/{reference}", question))
+  response = @call("/batches/{reference}", question)
   if says_unknown(response) { return none }
   acceptance_in(response, Receipt { reference, total })
 }
@@ -121,8 +126,11 @@ pub fn Bank.submit(self, reference: Str, contents: Contents) -> Acceptance {
   // A refusal lets the batch be canceled, so no other failure may pass for one.
   claim (fails Problem.refused) == bank_refused()
 
-  // It makes one request, which the client neither repeats nor follows to another address.
-  claim web.Client.send.calls.size <= 1
+  // At most one request leaves, which the client neither repeats nor follows to another address.
+  claim before web.Client.send(_, _, _) {
+    every web.Client.send(_, _, _) returned earlier { earlier is :not_sent(_) }
+  }
+
   claim before web.Client.send(_, _, sent) { sent.effect is :once and sent.max_redirects == 0 }
 
   // The request has this batch's reference, total and payments.
@@ -141,14 +149,22 @@ pub fn Bank.submit(self, reference: Str, contents: Contents) -> Acceptance {
     effect: :once,
   }
 
-  response = response_to(@api.send("/batches", request))
+  response = @call("/batches", request)
   if response.status is 400 | 413 | 422 { fail Problem.refused }
   acceptance_in(response, Receipt { reference, total: contents.total })
 }
 
-fn response_to(take sent: web.SendResult) -> web.Response {
-  :response(response) = take sent else fail Problem.no_answer
-  response
+// The client gives up on a TLS handshake sooner than on the call. Nothing has been sent by then, so
+// this connects again, for as long as the call has left.
+fn Bank.call(self, path: Url, request: web.Request) -> web.Response {
+  deadline = Clock.monotonic() + @call_timeout
+  var time_left = @call_timeout
+  loop {
+    sent = @api.send(path, web.Request { ..request, timeout: time_left })
+    if sent is :response(response) { return response }
+    time_left = deadline - Clock.monotonic()
+    if sent is not :not_sent(:timed_out) or time_left <= 0s { fail Problem.no_answer }
+  }
 }
 
 fn body_as<T: Json + Owned>(response: web.Response) -> T? {

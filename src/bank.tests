@@ -14,7 +14,7 @@ const receipt = `{"reference":"r1","total":12.50}`
 
 // Returns what the bank received, and the call's result or its problem.
 fn exchange(reply: Str, call: concurrent fn(Bank) -> Text fails Problem) -> (Text, Text) {
-  bank = Bank { api: web.Client { site: web.site("http://bank:80") } }
+  bank = Bank.new(web.Client { site: web.site("http://bank:80") }, 1m)
   tasks.all(
     () => fakes.serve_once(80, reply),
     () => {
@@ -78,4 +78,25 @@ test "a batch counts as accepted only with its receipt" {
   expect submission(response(200, "")).1 == "unclear_answer"
   expect submission(response(201, receipt.replace("12.50", "1"))).1 == "total_differs"
   expect submission("").1 == "no_answer"
+}
+
+test "a call connects again after a handshake that timed out, but never once it may have left" {
+  bank = Bank.new(web.Client { site: web.site("https://bank.example") }, 1m)
+  contents = Contents.of("March", [usual]) else panic("one payment can't overflow")
+  stalled = web.SendResult.not_sent(:timed_out)
+  with Http = web.FakeHttp { replies: [stalled, stalled, web.reply(201, receipt)] } {
+    expect bank.submit("r1", contents).reference == "r1"
+  }
+
+  with Http = web.FakeHttp { replies: [stalled, :timed_out, web.reply(201, receipt)] } {
+    expect bank.submit("r1", contents) fails :no_answer
+  }
+}
+
+test "a call that can't connect gets all of its time, and no more" {
+  bank = Bank.new(web.Client { site: web.site("http://bank:80") }, 1m)
+  fake_net.Network.dials(80, 0, [:silent])
+  began = Clock.monotonic()
+  expect bank.look_up("r1", 12.50) fails :no_answer
+  expect 60s <= Clock.monotonic() - began <= 61s
 }

@@ -103,8 +103,8 @@ pub fn main() {
   system.private_file_modes()  // so that this machine's other users can't read what it saves
   host = settings.host("HOST") else "127.0.0.1"
   port = settings.port("PORT") else 8080
-  upstream = bank.from_settings()
   settle_time = settle_time_from_settings()
+  upstream = bank.from_settings(settle_time)
   http_config = http.Config {
     max_body: 65_536,
     staff_role: admin_role,

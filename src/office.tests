@@ -119,11 +119,17 @@ pub fn send_receipt(bank: TestClient, reference: Str, total: Str = "1250.75") ->
 }
 
 // Each of these takes a batch as far as its name says, and returns the reference.
-pub fn Team.drafted(self, batch: Str = march) -> Text { @ann.post("/batches", batch).text_at("reference") }
+pub fn Team.drafted(self, batch: Str = march) -> Text {
+  @ann.post("/batches", batch).text_at("reference")
+}
 
-pub fn Team.approved(self, batch: Str = march) -> Text { send_approval(@bo, @drafted(batch)).text_at("reference") }
+pub fn Team.approved(self, batch: Str = march) -> Text {
+  send_approval(@bo, @drafted(batch)).text_at("reference")
+}
 
-pub fn Team.sealed(self, batch: Str = march) -> Text { send_seal(@ann, @approved(batch)).text_at("reference") }
+pub fn Team.sealed(self, batch: Str = march) -> Text {
+  send_seal(@ann, @approved(batch)).text_at("reference")
+}
 
 pub fn Team.look_at(self, reference: Str) -> Reply { @cy.get("/batches/{reference}") }
 

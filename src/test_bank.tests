@@ -93,7 +93,7 @@ pub TestBank is Peers {
 
 // Even a test can only get an Acceptance by asking a bank.
 pub fn acceptance(reference: Str, total: Money) -> Acceptance {
-  bank = Bank.new(web.Client { site: web.site("https://bank.example") })
+  bank = Bank.new(web.Client { site: web.site("https://bank.example") }, 1m)
   reply = web.reply(200, json.encode(Receipt { reference, total }))
   with Http = web.FakeHttp { replies: [reply] } {
     (bank.look_up(reference, total) catch _ { none }) else panic("the bank has the batch")

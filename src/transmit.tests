@@ -223,7 +223,7 @@ fn hang_in_late_try(team: Team) -> Text {
 }
 
 test "a retry isn't lost in a try that is about to time out" {
-  with_server(() => {
+  office.with_settings(["BANK_SETTLE_TIME=20s"], () => {
     team = hire_team()
     reference = hang_in_late_try(team)
     set_peer("bank", :ok)
@@ -237,7 +237,7 @@ type HalfSeconds = Int where 0 <= it <= 50
 
 test "whenever an operator retries, a try follows" (after: HalfSeconds, is_disk_slow: Bool) {
   set_time_limit(5m)
-  with_server(() => {
+  office.with_settings(["BANK_SETTLE_TIME=20s"], () => {
     team = hire_team()
     reference = hang_in_late_try(team)
     if is_disk_slow { set_disk_fault(:slow(500ms)) }
