@@ -2,8 +2,8 @@
 import tasks
 import server/scenarios { PeerResponse, Peers, Reply, becomes_true, checkpoint, set_peer, wait }
 import ./office {
-  Stop, Team, bank_caller, hire, hire_team, march, restart_after, send_approval, send_cancel,
-  send_receipt, send_retry, send_seal,
+  Stop, Team, bank_caller, for_invoice, hire, hire_team, march, restart_after, send_approval,
+  send_cancel, send_receipt, send_retry, send_seal,
 }
 import ./test_bank { Habit, TestBank }
 
@@ -113,11 +113,41 @@ test "a refused batch can't be canceled while it's being retried, or once it's t
   })
 }
 
-test "a batch can't be canceled while the bank doesn't answer" {
+test "an operator cancels a sealed batch that has never been sent, and then it never is" {
+  office.with_server(() => {
+    team = hire_team()
+    set_peer("bank", each(:status(503), :slow(10s), :stall, :down))
+    reference = team.sealed(for_invoice)
+    wait(2s)
+    expect team.look_at(reference).int_at("transmission.sends") == 0
+    for client in [team.ann, team.bo] {
+      expect refusal(send_cancel(client, reference)) == "403 not_your_duty"
+    }
+
+    expect send_cancel(team.cy, reference).status() == 200
+    canceled = team.look_at(reference)
+    expect team.ann.post("/batches", for_invoice).status() == 201
+
+    set_peer("bank", :ok)
+    if each(false, true) { restart_after(:kill) }
+    wait(20m)
+    expect Peers.received == 0 and team.look_at(reference).body == canceled.body
+
+    // Its job has ended, and isn't failing over and over.
+    since = checkpoint()
+    restart_after(:kill)
+    wait(1h)
+    expect since.outgoing_calls("").is_empty() and not since.was_logged("transmissions failed")
+  })
+}
+
+test "a batch that has been sent can't be canceled while the bank doesn't say what became of it" {
   with_server(() => {
     team = hire_team()
-    set_peer("bank", each(:stall, :down))
+    Peers.set_habit(each(Habit.is_busy, Habit.loses))
     reference = team.sealed()
+    expect becomes_true(1s, () => Peers.received == 1)
+    set_peer("bank", each(:stall, :down))
     for _ in 0..2 {
       for client in [team.ann, team.cy] {
         expect refusal(send_cancel(client, reference)) == "409 may_be_at_bank"
@@ -126,10 +156,11 @@ test "a batch can't be canceled while the bank doesn't answer" {
       wait(30s)
     }
 
+    Peers.set_habit(:prompt)
     set_peer("bank", :ok)
     expect send_retry(team.cy, reference).status() == 202
     expect becomes_true(25s, () => team.status_of(reference) == "transmitted")
-    expect Peers.received == 1
+    expect Peers.received == 2
   })
 }
 
@@ -140,6 +171,15 @@ test "a batch can't be canceled if the bank has its reference with another total
     Peers.has_from_before(reference, 99.00)
     _ = send_seal(team.ann, reference)
     expect becomes_true(2s, () => team.look_at(reference).contains("total_differs"))
+    expect team.look_at(reference).int_at("transmission.sends") == 0
+    expect refusal(send_cancel(team.cy, reference)) == "409 may_be_at_bank"
+
+    // A retry clears the problem, but the bank still has the batch.
+    set_peer("bank", :down)
+    expect send_retry(team.cy, reference).status() == 202
+    expect refusal(send_cancel(team.cy, reference)) == "409 may_be_at_bank"
+    restart_after(:kill)
+    expect becomes_true(5s, () => team.look_at(reference).contains("no_answer"))
     expect refusal(send_cancel(team.cy, reference)) == "409 may_be_at_bank"
   })
 }

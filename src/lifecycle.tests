@@ -46,7 +46,7 @@ data Model {
 }
 
 fn Model.send_to(edit self, habit: Habit) {
-  @sends += if habit is :loses { 2 } else { 1 }
+  @sends += if habit is :loses | :is_busy { 2 } else { 1 }
   @is_paid = habit is not :refuses
   @status = if @is_paid { "transmitted" } else { "sealed" }
 }

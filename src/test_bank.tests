@@ -9,7 +9,8 @@ import ./contents { Money }
 // - `slow_to_reply`: it accepts the batch, but takes 15 s to say so.
 // - `slow_to_file`: it accepts the batch, but hangs up, and denies having it for the next 50 s.
 // - `loses`: it hangs up, and keeps nothing.
-pub type Habit = prompt | slow_to_reply | slow_to_file | loses | refuses
+// - `is_busy`: it answers 503, and keeps nothing.
+pub type Habit = prompt | slow_to_reply | slow_to_file | loses | is_busy | refuses
 
 pub shared data TestBank {
   habit: Habit = :prompt,
@@ -49,6 +50,7 @@ fn TestBank.receive(edit self, order: Order) -> FakeResponse {
   expect order.total == order.payments.sum(payment => payment.amount)
   @received += 1
   if @habit is :loses { return hang_up }
+  if @habit is :is_busy { return FakeResponse { status: 503 } }
   if @habit is :refuses { return FakeResponse { status: 422 } }
   @accepted[order.reference] = order
   @accepted_at[order.reference] = Clock.monotonic() + @time_to_accept
