@@ -1,6 +1,8 @@
 // Stopping a batch for good.
 import tasks
-import server/scenarios { PeerResponse, Peers, Reply, becomes_true, checkpoint, set_peer, wait }
+import server/scenarios {
+  PeerResponse, Peers, Reply, becomes_true, checkpoint, set_disk_fault, set_peer, wait,
+}
 import ./office {
   Stop, Team, bank_caller, for_invoice, hire, hire_team, march, restart_after, send_approval,
   send_cancel, send_receipt, send_retry, send_seal,
@@ -197,6 +199,16 @@ type Seconds = Int where 0 <= it <= 90
 type Event = retry | pause(Seconds) | stop(Stop) | bank(Habit) | line(Line)
 type Events = List<Event> where it.size <= 10
 
+fn play(event: Event, team: Team, reference: Str) {
+  match event {
+    :retry => _ = send_retry(team.cy, reference)
+    :pause(seconds) => wait(1s * seconds)
+    :stop(how) => restart_after(how)
+    :bank(habit) => Peers.set_habit(habit)
+    :line(line) => set_peer("bank", line.response, optional: true)
+  }
+}
+
 // An operator tries to cancel all the while, but first waits for this many refusals.
 type Patience = Int where 0 <= it <= 2
 
@@ -212,14 +224,7 @@ test "whatever the bank does, a batch ends up canceled or paid, and never both" 
     reference = team.sealed()
     var canceled: Text? = none, refusals_left: Int = patience
     for event in [Event.pause(1)] + events + [Event.line(:clear), :bank(:refuses), :pause(90)] {
-      match event {
-        :retry => _ = send_retry(team.cy, reference)
-        :pause(seconds) => wait(1s * seconds)
-        :stop(how) => restart_after(how)
-        :bank(habit) => Peers.set_habit(habit)
-        :line(line) => set_peer("bank", line.response, optional: true)
-      }
-
+      play(event, team, reference)
       if canceled is not none { continue }
       is_refused = team.look_at(reference).contains("refused")
       if is_refused and refusals_left > 0 {
@@ -238,6 +243,53 @@ test "whatever the bank does, a batch ends up canceled or paid, and never both" 
     wait(2m)
     expect Peers.accepted.has(reference) == (canceled is none)
     if canceled is some(shown) { expect team.look_at(reference).body == shown }
+  })
+}
+
+test "an operator's cancel is refused only once a send has begun, and no send follows it" (
+  first: Line,
+  events: Events,
+) {
+  set_time_limit(5m)
+  office.with_server(() => {
+    team = hire_team()
+    set_peer("bank", first.response, optional: true)
+    reference = team.sealed()
+    for event in events { play(event, team, reference) }
+
+    is_canceled = send_cancel(team.cy, reference).status() == 200
+    shown = team.look_at(reference)
+    expect is_canceled or shown.int_at("transmission.sends") > 0
+
+    set_peer("bank", :ok)
+    Peers.set_habit(:prompt)
+    wait(15m)
+    if is_canceled {
+      expect not Peers.accepted.has(reference) and team.look_at(reference).body == shown.body
+    }
+  })
+}
+
+test "when a cancel races the first send, it either stops the batch or gets 409" {
+  set_time_limit(5m)
+  with_server(() => {
+    team = hire_team()
+    reference = team.approved()
+    Peers.set_lag(1s)
+    if each(false, true) { set_disk_fault(:slow(10ms)) }
+    delay = each(900ms, 1s, 1010ms, 1100ms)
+    reply = simulate(only: [], () => {
+      _ = send_seal(team.ann, reference)
+      wait(delay)
+      send_cancel(team.cy, reference)
+    })
+
+    wait(1m)
+    if reply.status() == 200 {
+      expect Peers.received == 0 and team.status_of(reference) == "canceled"
+    } else {
+      expect reply.status() == 409 and team.status_of(reference) == "transmitted"
+    }
   })
 }
 
