@@ -1,6 +1,9 @@
 # Notes
 
 ## Open questions
+- **May an unsent batch be canceled once a retry has cleared its `total_differs`?** We say no. The
+  bank has said that it has that reference, and a retry doesn't change that, so rule 12 applies.
+  Otherwise a retry and a quick cancel would get round the 409, and free invoices that were paid.
 - **May someone approve a draft that they once took over, but never revised?** We say no. The
   ticket doesn't say who may approve after a take-over, so rule 4 covers everyone who has been the
   batch's drafter. Otherwise someone with both duties could take a draft over, write its payments,
@@ -22,8 +25,8 @@
 9. A sealed batch has exactly one job, or else a problem that needs an operator.
 10. Who took each step, and when, never changes.
 11. A canceled batch is never sent again, and never changes.
-12. No batch is canceled while the bank has it or could yet accept it, given a truthful bank that
-    keeps within `BANK_SETTLE_TIME`.
+12. Outside a restore, the bank never has or gets a canceled batch, given a truthful bank that keeps
+    within `BANK_SETTLE_TIME`.
 13. An invoice's payments, in all batches that aren't canceled, give one total and never add up to
     more than it.
 14. A draft or a revision is refused for a clash only if it would break rule 13.
@@ -78,13 +81,14 @@
 - Calls to the bank go in the order that they're ready, eight at a time, even while it's failing. So
   a new batch waits behind other batches' calls, but not behind their wait for `BANK_SETTLE_TIME`.
   With over 200 waiting there's less room for the rest, and with 208 there's none until one ends.
+  A batch that's canceled or acknowledged as it waits still counts until that wait ends.
 - The HTTP client allows a TLS handshake 25 seconds at most. A call then connects again within its
   own time, so a bank whose every handshake takes longer is never reached.
 - A batch is never sent if the bank has its reference with another total (`total_differs`).
 - A cancel by someone with no duty gets 403 `not_your_duty`, whatever the batch. Otherwise a
-  transmitted, acknowledged or canceled batch gets 409 `wrong_status`, and a sealed one gets 409
-  `may_be_at_bank` unless its problem is `refused`. For that one, anyone but an operator gets 403
-  `not_your_duty`. The reason has a title's rules.
+  transmitted, acknowledged or canceled batch gets 409 `wrong_status`. A sealed one that isn't
+  `refused` gets 409 `may_be_at_bank` if it has been sent, or has ever had `total_differs`. For any
+  other sealed one, anyone but an operator gets 403 `not_your_duty`. The reason has a title's rules.
 - A canceled batch keeps its contents, signatures and transmission, and can still be read and
   downloaded. Revising, taking over, approving, sealing or retrying it gets 409 `wrong_status`.
 - An acknowledgment gets 404 `unknown_reference`, 409 `canceled`, 409 `not_sent` or 409
@@ -107,9 +111,10 @@
   it counts as transmitted though the bank has the earlier payments. An acknowledgment gets
   `not_sent` until the batch has been sealed again.
 - A cancel doesn't ask the bank, so rules 11 and 12 don't hold across a restore. It can bring a paid
-  batch back as a draft, approved or refused, which can then be canceled though the bank has it. It
-  undoes any cancel made since the backup. It also forgets the invoices of later drafts and
-  revisions, so those can be paid again.
+  batch back as a draft, approved, sealed with no sends, or refused, which can then be canceled
+  though the bank has it. If a try that's under way finds that out, it's logged as needing an
+  operator. A restore undoes any cancel made since the backup. It also forgets the invoices of later
+  drafts and revisions, so those can be paid again.
 - No batch ever leaves memory, even a canceled one. Once memory is full, a seal, a retry, a cancel
   or even a revision that shrinks a draft can get 507, until the service is given more. With 1 GB,
   that begins after about 40 of the largest batches.

@@ -4,7 +4,7 @@ An HTTP service that takes batches of supplier payments through draft, approved,
 transmitted and acknowledged. A clerk drafts a batch, a second person approves it, and once a clerk
 has sealed it the service sends it to the bank. The service may be stopped at any moment: it resumes
 by asking the bank what it has. A batch that isn't wanted can be canceled for good, until it's
-sealed or once the bank has refused it. A payment may name its invoice, which is then never paid
+sent or once the bank has refused it. A payment may name its invoice, which is then never paid
 beyond its total. Any clerk may take over a colleague's draft. NOTES.md has the open questions and
 the finer rules.
 
@@ -88,7 +88,7 @@ again.
 | `POST /batches/:reference/approve` | an approver who was never its drafter | Approves the `{revision}` that they read |
 | `POST /batches/:reference/seal` | clerk | Seals it, which starts its transmission |
 | `POST /batches/:reference/retry` | operator | Has a sealed batch tried now |
-| `POST /batches/:reference/cancel` | any duty | Cancels it, with a `{reason}`. A refused one takes an operator |
+| `POST /batches/:reference/cancel` | any duty | Cancels it, with a `{reason}`. A sealed one takes an operator |
 | `GET /batches?status=&limit=&from=` | team | Lists batches. `from` is the last page's `next` |
 | `GET /batches/:reference` | team | Shows a batch, with its payments and its transmission |
 | `GET /batches/:reference/payments.csv` | team | Downloads its payments as a sheet |
@@ -185,9 +185,11 @@ src/invoices.stet, and the claims of `Batch` and `Contents`):
 - An invoice's payments, in all batches that aren't canceled, give one total and never add up to
   more than it, with numbers matched as above. So once one payment covers an invoice, no other batch
   that isn't canceled has a payment for it.
-- It's canceled only as a draft, when approved, or when sealed with the problem `refused`. The
+- It's canceled only as a draft, when approved, when sealed with the problem `refused`, or when
+  sealed with no sends and no record of `total_differs`. A retry doesn't erase that record. The
   account that cancels it has a duty, and is an operator's if it's sealed. The batch saves who
-  canceled it and when, keeps everything else on record, and never changes again.
+  canceled it and when, keeps everything else on record, and never changes again. So no send of it
+  begins after that.
 - The change that seals it, or clears the problem `refused` or `total_differs` for a retry, leaves
   it with a job, which is the queued work of taking it to the bank. This rests on a check at run
   time, that a job which was just added is in the queue.
@@ -203,6 +205,7 @@ src/invoices.stet, and the claims of `Batch` and `Contents`):
 Proved of single steps, where a try is one attempt by a job to take its batch to the bank:
 - The step that takes a batch over succeeds exactly when it's a draft, and leaves the taker as its
   drafter. It changes nothing if it's refused, or if the draft is already theirs.
+- The step that cancels a batch succeeds in each of the cases above.
 - The route that approves does so only for the batch and the revision that the approver named.
 - The check of a draft or a revision refuses it exactly when saving it would leave one of its
   invoices with two totals, or overpaid. Each clash that it finds is at a payment whose invoice
@@ -219,9 +222,9 @@ Proved of single steps, where a try is one attempt by a job to take its batch to
   on the batch. The HTTP client is told not to repeat or redirect a send.
 - The bank is sent the saved reference, total and payments. Each payment has its invoice number as
   it was saved, and no `invoice_total`.
-- A try ends the job only if the bank said that it has the batch, the batch was already past
-  `sealed`, or there's a problem that needs an operator. Nothing else removes a job, and the queue
-  is told never to give one up. A job is added only for a batch that has none.
+- A try ends the job only if the bank said that it has the batch, the batch was canceled or already
+  past `sealed`, or there's a problem that needs an operator. Nothing else removes a job, and the
+  queue is told never to give one up. A job is added only for a batch that has none.
 - Only the bank's route acknowledges a batch, with the reference and the total from its request.
   That step succeeds exactly when a batch has both, isn't canceled, and has been sent or is known to
   be at the bank. It changes no other batch, and a refusal changes none.
@@ -234,8 +237,8 @@ Where these proofs stop:
 
 Checked at run time, where a change that fails the check saves nothing:
 - Only an admin changes a duty.
-- A batch that changes has at most one job, so a second job could never count a send. A canceled one
-  has none, so no try is under way.
+- A batch that changes has at most one job, so a second job could never count a send. One that's
+  canceled after a send has none, so no try is under way.
 - A job doesn't end while its batch is `sealed`, unless that needs an operator.
 
 Only tested:
@@ -244,8 +247,8 @@ Only tested:
   bank. It holds only if the bank answers truthfully and keeps within `BANK_SETTLE_TIME`, and the
   queue runs each job, one try at a time.
 - Which batches wait after a start, and for how long.
-- That the bank never has or gets a batch that's canceled, on the same terms. Cancels are tried in
-  the midst of sends, retries and stops.
+- That the bank never has or gets a batch that's canceled, on the same terms and outside a restore.
+  Cancels are tried in the midst of lookups, sends, retries and stops.
 - That the saves are on disk before the bank is called, and that the wait lasts its full time.
 - That each call to the bank gets its full time, wherever the bank pauses, and then times out.
 - That each connection to the bank drops what it hasn't delivered when the service is killed.

@@ -37,6 +37,8 @@ pub type Batch {
   pub readonly approved: Signature? = none,
   pub readonly sealed: Signature? = none,
   pub readonly transmission: Transmission? = none,
+  // Whether a retry has cleared the problem `total_differs`. The bank may still have the batch.
+  pub readonly total_differed: Bool = false,
   // The bank's word that made it `transmitted`. It has none if an acknowledgment came first, or if
   // it was transmitted before these were kept.
   pub readonly acceptance: Acceptance? = none,
@@ -136,10 +138,11 @@ pub fn Batch.needs_a_job(self) -> Bool {
   @status is :sealed and not (@transmission?.problem is some(problem) and problem.needs_a_person)
 }
 
-// This does nothing if the transmission has already begun.
+// This does nothing if the transmission has already begun, or the batch has been canceled.
 pub fn Batch.begin_transmission(edit self, now: Moment) {
-  claim if succeeds { @transmission is not none }
+  claim if succeeds { @transmission is not none or @status is :canceled }
 
+  if @status is :canceled { return }
   if @status.step < Status.sealed.step { fail Refusal.wrong_status(@status) }
   if @transmission is none { @transmission = Transmission { began_at: now } }
 }
@@ -163,19 +166,32 @@ pub fn Batch.set_problem(edit self, problem: Problem?) {
 
 pub fn Batch.retry(edit self) {
   if @status is not :sealed { fail Refusal.wrong_status(@status) }
+  if @transmission?.problem is some(:total_differs) { @total_differed = true }
   @set_problem(none)
 }
 
-// Stops the batch for good. Once it's sealed, only the bank's refusal shows that this is safe. A
-// send follows the bank's word that no earlier one arrived, and a retry clears the refusal.
+// Whether the bank may have this sealed batch, or may yet get it from a send that has begun. A send
+// follows the bank's word that no earlier one arrived, so its refusal rules that out until a retry.
+fn Batch.may_be_at_bank(self) -> Bool {
+  match @transmission?.problem {
+    some(:refused) => false
+    some(:total_differs) => true
+    else => @sends() > 0 or @total_differed
+  }
+}
+
+// Stops the batch for good. A try that's under way then can't count a send, and so makes none.
 pub fn Batch.cancel(edit self, take cancellation: Cancellation, is_operator: Bool) {
-  spec is_refused = old @status is :sealed and (old @transmission)?.problem is some(:refused)
-  claim succeeds == (old @status is :draft | :approved or (is_refused and is_operator))
+  spec problem = (old @transmission)?.problem
+  spec is_unsent =
+    (old self).sends() == 0 and problem is not some(:total_differs) and not old @total_differed
+  spec can_be_stopped = old @status is :sealed and (is_unsent or problem is some(:refused))
+  claim succeeds == (old @status is :draft | :approved or (can_be_stopped and is_operator))
 
   match @status {
     :draft | :approved => {}
     :sealed => {
-      if @transmission?.problem is not some(:refused) { fail Refusal.may_be_at_bank }
+      if @may_be_at_bank() { fail Refusal.may_be_at_bank }
       if not is_operator { fail Refusal.not_an_operator }
     }
     :transmitted | :acknowledged | :canceled => fail Refusal.wrong_status(@status)

@@ -10,7 +10,7 @@ pub table Rule         | title: Literal {
   never_removed        | "a batch is never removed"
   moves_forward        | "a batch starts as a draft and only moves forward"
   cancel_is_final      | "a canceled batch never changes"
-  safely_canceled      | "a batch is canceled only unsealed or refused, and keeps its record"
+  safely_canceled      | "a batch is canceled only unsent or refused, and keeps its record"
   truly_canceled       | "a batch is canceled in person, by someone who may"
   contents_fixed       | "only a draft changes, and only by its drafter"
   numbered             | "each change to a draft raises its revision"
@@ -52,8 +52,10 @@ pub fn Change.keeps(self, rule: Rule) -> Bool {
     // The other rules keep its contents, its seal and its times.
     :safely_canceled => {
       if not cancels(earlier, batch) { return true }
-      is_refused = earlier.status is :sealed and earlier.transmission?.problem is some(:refused)
-      (earlier.status is :draft | :approved or is_refused)
+      is_unsent = earlier.sends() == 0 and not has_had_other_total(earlier)
+      is_refused = earlier.transmission?.problem is some(:refused)
+      (earlier.status is :draft | :approved
+          or (earlier.status is :sealed and (is_unsent or is_refused)))
         and batch.approved == earlier.approved
         and batch.transmission == earlier.transmission
     }
@@ -114,6 +116,8 @@ pub fn Change.keeps(self, rule: Rule) -> Bool {
         and batch.acknowledged_at == (if is_acknowledged { now } else { earlier.acknowledged_at })
     }
     :sends_remembered => {
+      is_forgotten = has_had_other_total(earlier) and not has_had_other_total(batch)
+      if is_forgotten and batch.status is :sealed { return false }
       begun = earlier.transmission else return true
       still = batch.transmission else return false
       still.began_at == begun.began_at and still.sends >= begun.sends
@@ -151,4 +155,9 @@ fn reaches(status: Status, earlier: Batch, batch: Batch) -> Bool {
 
 fn cancels(earlier: Batch, batch: Batch) -> Bool {
   earlier.status is not :canceled and batch.status is :canceled
+}
+
+// Whether the bank has ever said that it has this batch's reference, with another total.
+fn has_had_other_total(batch: Batch) -> Bool {
+  batch.total_differed or batch.transmission?.problem is some(:total_differs)
 }

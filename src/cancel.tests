@@ -293,7 +293,7 @@ test "when a cancel races the first send, it either stops the batch or gets 409"
   })
 }
 
-test "when a cancel races a seal, a retry or an acknowledgment, only one of them happens" {
+test "when a cancel races a seal, a retry or an acknowledgment, it wins or gets 409" {
   set_time_limit(5m)
   with_server(() => {
     (team, bank) = (hire_team(), bank_caller())
@@ -312,8 +312,11 @@ test "when a cancel races a seal, a retry or an acknowledgment, only one of them
     )
 
     is_canceled = canceled.status() == 200
-    expect (if is_canceled { other } else { canceled }).status() == 409
-    expect is_canceled or other.status() is 200 | 202
+    expect is_canceled or canceled.status() == 409
+
+    // A seal that comes first doesn't stop the cancel, unless a send has begun too.
+    is_other_first = not is_canceled or (rival == "seal" and canceled.body.contains(`"sealed"`))
+    expect if is_other_first { other.status() is 200 | 202 } else { other.status() == 409 }
     wait(1m)
     expect (team.status_of(reference) == "canceled") == is_canceled
     expect Peers.accepted.has(reference) == (not is_canceled and rival != "acknowledge")

@@ -1,10 +1,11 @@
 // Starting on a backup, which knows nothing of the sends that came after it.
 import io
 import server/scenarios {
-  Peers, becomes_true, kill, move_clock, send_sigterm, set_peer, start, wait,
+  Peers, becomes_true, checkpoint, kill, move_clock, send_sigterm, set_peer, start, wait,
 }
 import ./office {
-  Stop, Team, hire_team, restart_after, send_approval, send_retry, send_seal, with_server,
+  Stop, Team, hire_team, restart_after, send_approval, send_cancel, send_retry, send_seal,
+  with_server,
 }
 import ./test_bank { TestBank }
 
@@ -140,5 +141,34 @@ test "a start holds the batches that it finds for BANK_SETTLE_TIME, and no other
     expect Peers.accepted_at.get(a) is some(time) and 60s <= time - started_at <= 62s
     expect send_seal(team.ann, b).status() == 200
     expect becomes_true(2s, () => Peers.accepted.has(b)) and Peers.received == 3
+  })
+}
+
+test "a batch can be canceled while it's held" {
+  with_server(() => {
+    team = hire_team()
+    reference = team.approved()
+    restart_after(:kill)
+    _ = send_seal(team.ann, reference)
+    wait(59s)
+    expect send_cancel(team.cy, reference).status() == 200
+    wait(5m)
+    expect Peers.received == 0
+  })
+}
+
+test "an operator is told if the bank turns out to have a batch that was canceled as unsent" {
+  with_server(() => {
+    team = hire_team()
+    reference = team.approved()
+    Peers.has_from_before(reference, each(1250.75, 99.00))
+    Peers.set_lag(10s)
+    _ = send_seal(team.ann, reference)
+    wait(1s)
+    since = checkpoint()
+    expect send_cancel(team.cy, reference).status() == 200
+    wait(10s)
+    expect since.was_logged("{reference} needs an operator")
+    expect team.status_of(reference) == "canceled"
   })
 }

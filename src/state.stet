@@ -127,11 +127,18 @@ pub State is saved_state.Stored {
     tx.guard_rule("an invoice has one total, and isn't paid beyond it", no_clash)
 
     // `schedule` claims that it adds no second job. If there were one, this would stop its send.
-    // It would also stop a cancel while a try could be under way.
+    // It would also stop a cancel while a send could be under way. A batch that's canceled before
+    // its first send keeps its job until the next try.
     one_job = batches.all_changes(before.batches, (reference, _, now) => {
-      transmit.job_count(tx, reference) <= if now?.status is some(:canceled) { 0 } else { 1 }
+      batch = now else return true
+      may_have_one =
+        batch.status is not :canceled or (batch.sealed is not none and batch.sends() == 0)
+      transmit.job_count(tx, reference) <= if may_have_one { 1 } else { 0 }
     })
 
-    tx.guard_rule("a batch never has two jobs, nor a canceled one any", one_job)
+    tx.guard_rule(
+      "a batch never has two jobs, nor a canceled one any but for a first send",
+      one_job,
+    )
   }
 }

@@ -211,6 +211,7 @@ test "a transmission is never forgotten" {
   expect may_change("", sealed(), sent(0)) and may_change("", sent(1), sent(2))
   expect broken_by("", sent(0), sealed()) == rule
   expect broken_by("", sent(1), sent(0)) == rule
+  expect broken_by("cy", failed_with(:total_differs, 0), sent(0)) == rule
 }
 
 test "only a batch that has been sent goes straight from sealed to acknowledged" {
@@ -269,9 +270,14 @@ test "only the bank acknowledges" {
   }
 }
 
-fn failed_with(problem: Problem) -> Batch {
-  var batch = sent(1)
+fn failed_with(problem: Problem, sends: Int = 1) -> Batch {
+  var batch = sent(sends)
   batch.set_problem(problem)
+  batch
+}
+
+fn retried(take batch: Batch) -> Batch {
+  batch.retry() catch _ { panic("a sealed batch can be retried") }
   batch
 }
 
@@ -281,10 +287,12 @@ test "a batch gets a job when it needs one" {
   for problem in [Problem.refused, :total_differs] {
     stuck = failed_with(problem)
     expect broken_by("", sent(1), stuck, job_count: 0) is none
-    expect may_change("cy", stuck, sent(1))
-    expect broken_by("cy", stuck, sent(1), job_count: 0) == rule
+    var resumed = retried(stuck)
+    expect may_change("cy", stuck, resumed)
+    expect broken_by("cy", stuck, resumed, job_count: 0) == rule
     for passing in [Problem.no_answer, :unclear_answer, :not_authorized] {
-      expect broken_by("", stuck, failed_with(passing), job_count: 0) == rule
+      resumed.set_problem(passing)
+      expect broken_by("", stuck, resumed, job_count: 0) == rule
     }
   }
 }
@@ -292,14 +300,14 @@ test "a batch gets a job when it needs one" {
 test "only an operator resumes a stuck batch" {
   rule = "only an operator resumes a stuck batch"
   stuck = failed_with(each(Problem.refused, Problem.total_differs))
-  for user_id in ["", "di", bank_key] { expect broken_by(user_id, stuck, sent(1)) == rule }
-  expect may_change("cy", stuck, sent(1))
+  for user_id in ["", "di", bank_key] { expect broken_by(user_id, stuck, retried(stuck)) == rule }
+  expect may_change("cy", stuck, retried(stuck))
   expect may_change(bank_key, stuck, acknowledged(stuck))
 }
 
 fn canceled(take batch: Batch, by: Str = "cy", at: Moment = Moment.epoch()) -> Batch {
   batch.cancel(Cancellation { by, at, reason: "Wrong month" }, is_operator: true) catch _ {
-    panic("a batch that is unsealed or refused can be canceled")
+    panic("a batch that is unsent or refused can be canceled")
   }
 
   batch
@@ -316,10 +324,10 @@ test "a canceled batch never changes" {
   }
 }
 
-test "a batch is canceled only unsealed or refused, and keeps its record" {
-  rule = "a batch is canceled only unsealed or refused, and keeps its record"
+test "a batch is canceled only unsent or refused, and keeps its record" {
+  rule = "a batch is canceled only unsent or refused, and keeps its record"
   refused = failed_with(:refused)
-  for was in [draft(), approved(), refused] {
+  for was in [draft(), approved(), sealed(), sent(0), failed_with(:no_answer, 0), refused] {
     expect broken_by("cy", was, canceled(was), job_count: 0) is none
   }
 
@@ -327,7 +335,9 @@ test "a batch is canceled only unsealed or refused, and keeps its record" {
     expect broken_by("cy", was, canceled(refused)) == rule
   }
 
-  expect broken_by("cy", sealed(), canceled(approved())) == rule
+  expect broken_by("cy", retried(failed_with(:total_differs, 0)), canceled(sent(0))) == rule
+  expect broken_by("cy", sealed(), canceled(approved()))
+    == "a clerk seals in person, and the seal never changes"
   expect broken_by("cy", refused, canceled(approved())) == rule
   expect broken_by("bo", draft(), canceled(approved(), "bo")) == rule
   expect broken_by("cy", transmitted(), canceled(refused))
@@ -346,14 +356,19 @@ test "a batch is canceled in person, by someone who may" {
 
   expect broken_by("ann", draft(), canceled(draft(), "bo")) == rule
   expect broken_by("cy", draft(), canceled(draft(), at: another_time)) == rule
-  expect broken_by("di", failed_with(:refused), canceled(failed_with(:refused), "di")) == rule
+  for was in [sealed(), sent(0), failed_with(:refused)] {
+    expect broken_by("di", was, canceled(was, "di")) == rule
+  }
 }
 
-test "a batch never has two jobs, nor a canceled one any" {
-  rule = "a batch never has two jobs, nor a canceled one any"
+test "a batch never has two jobs, nor a canceled one any but for a first send" {
+  rule = "a batch never has two jobs, nor a canceled one any but for a first send"
   expect may_change("", sent(0), sent(1))
   expect broken_by("", sent(0), sent(1), job_count: 2) == rule
-  expect broken_by("cy", approved(), canceled(approved()), job_count: 1) == rule
+  expect may_change("cy", sent(0), canceled(sent(0)))
+  for was in [approved(), failed_with(:refused)] {
+    expect broken_by("cy", was, canceled(was), job_count: 1) == rule
+  }
 }
 
 // A draft's contents that pay this much of an invoice.

@@ -89,7 +89,7 @@ pub fn run(bank: Bank, settle_time: Duration, hold: Hold) {
   }
 }
 
-// How a batch's job ends. It's `overtaken` if an acknowledgment came before the try.
+// How a batch's job ends. It's `overtaken` if an acknowledgment or a cancel came before the try.
 type Outcome = accepted(Acceptance) | overtaken | stuck(LastingProblem)
 type LastingProblem = Problem where it.needs_a_person
 
@@ -111,13 +111,15 @@ fn try_once(bank: Bank, settle_time: Duration, hold: Hold, reference: Str) -> Ou
 }
 
 fn deliver(bank: Bank, settle_time: Duration, hold: Hold, reference: Str) -> Outcome {
-  // It's done only once the bank has said that it has this batch, in this try or before it.
+  // It's done only if it was canceled, or the bank has said that it has it, in this try or before.
   claim if succeeds {
     match result {
       :accepted(word) => word.reference == reference
         and (last Bank.look_up(_, reference, _) returned some(_)
           or Bank.submit(_, reference, _) returned _)
-      :overtaken => any begin(_) returned saved { saved.status.step > Status.sealed.step }
+      :overtaken => any begin(_) returned saved {
+        saved.status is :transmitted | :acknowledged | :canceled
+      }
       :stuck(_) => false
     }
   }
@@ -126,7 +128,10 @@ fn deliver(bank: Bank, settle_time: Duration, hold: Hold, reference: Str) -> Out
   claim if fails Problem.refused { Bank.submit failed Problem.refused }
 
   // The bank hears nothing until the start has been saved, and no batch until that send has.
-  claim before Bank.look_up(_, asked, _) { begin(asked) returned _ }
+  claim before Bank.look_up(_, asked, _) {
+    any begin(begun) returned saved { begun == asked and saved.status is :sealed }
+  }
+
   claim before Bank.submit(_, sent, _) { count_send(sent, _) returned _ }
 
   // It's sent the saved contents, once, and only if its latest word is that it doesn't have them.
@@ -204,7 +209,7 @@ fn begin(reference: Str) -> Progress {
   database.change(rules.no_caller(), (state, tx) => {
     claim if succeeds {
       state.batches.row(reference) is some(batch)
-        and batch.transmission is not none
+        and (batch.transmission is not none or batch.status is :canceled)
         and result.status == batch.status
         and result.total == batch.contents.total
         and result.sends == batch.sends()
@@ -250,6 +255,10 @@ fn finish(edit state: State, edit tx: Tx, reference: Text, outcome: Outcome) {
   }
 
   match outcome {
+    // After a restore, the bank can have a batch that was canceled as unsent.
+    :accepted(_) if state.batch(reference).status is :canceled => {
+      tx.log_after_commit("batch {reference} needs an operator: canceled, but the bank has it")
+    }
     :accepted(word) => {
       _ = state.step(word.reference, batch => batch.mark_transmitted(word, tx.now))
     }
