@@ -1,6 +1,6 @@
 import tasks
 import server/scenarios { Peers, anonymous, becomes_true, set_peer, wait }
-import ./office { admin, bank_caller, hire_team, log_in, send_receipt, with_server }
+import ./office { admin, bank_caller, for_invoice, hire_team, log_in, send_receipt, with_server }
 import ./test_bank { Habit, TestBank }
 
 with scenarios, Peers = TestBank {}
@@ -35,6 +35,24 @@ test "an unknown reference or a wrong total is refused" {
 
     expect send_receipt(bank, reference, "1250.751").status() == 400
     expect team.status_of(reference) == "transmitted"
+  })
+}
+
+test "an acknowledgment's extra fields are ignored, unlike any other request's" {
+  with_server(() => {
+    (team, bank) = (hire_team(), bank_caller())
+    reference = team.sealed(for_invoice)
+    wait(1s)
+    extra = each(`"paid_at":"2027-01-07"`, `"fees":[{"total":99.00}],"Total":1,"note":null`)
+    start = "\{\"reference\":\"{reference}\",{extra}"
+    expect bank.post("/acknowledgments", start + "}").status() == 400
+    refusal = bank.post("/acknowledgments", start + `,"total":99.00}`)
+    expect refusal.status() == 409 and refusal.text_at("error") == "wrong_total"
+    expect bank.post("/acknowledgments", start + `,"total":100.00}`).status() == 200
+    expect team.status_of(reference) == "acknowledged"
+
+    mistyped = for_invoice.replace(`"INV-1"`, `"INV-2","invoice_totl":200.00`)
+    expect team.ann.post("/batches", mistyped).status() == 400
   })
 }
 
