@@ -93,7 +93,7 @@ again.
 | `GET /batches/:reference` | team | Shows a batch, with its payments and its transmission |
 | `GET /batches/:reference/payments.csv` | team | Downloads its payments as a sheet |
 | `GET /invoices?account=&invoice=` | team | Says what's been paid of an invoice, and by which batches |
-| `POST /acknowledgments` | the bank's key | Acknowledges `{reference, total}` |
+| `POST /acknowledgments` | the bank's key | Acknowledges `{reference, total}`, and ignores any other fields |
 | `POST /login` | anyone | Takes `{name, password}`, and returns a `token` |
 | `POST /logout`, `POST /password` | team | The second takes `{password, new_password}` |
 | `GET`, `POST /keys`, `DELETE /keys/:id` | team | One's own keys. A new one takes `{label, password}` |

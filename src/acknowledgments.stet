@@ -8,7 +8,10 @@ import ./batch { Batch, Status }
 import ./state { State, database }
 
 pub fn add_routes(edit router: http.Router<Text>) {
-  router.write("POST /acknowledgments", acknowledge)
+  // The bank may say more than we read, as it may in its responses.
+  router.with(http.Options { ignores_unknown_names: true }, group => {
+    group.write("POST /acknowledgments", acknowledge)
+  })
 }
 
 data Acknowledged is Json { reference: Text, status: Status }
