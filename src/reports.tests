@@ -1,6 +1,6 @@
 import server/scenarios { Reply, anonymous, kill, start }
 import ./contents { Amount }
-import ./office { bank_caller, hire_team, march, with_server }
+import ./office { bank_caller, hire_team, march, send_approval, with_server }
 
 with scenarios
 
@@ -24,6 +24,33 @@ test "batches are listed by status, oldest first, and outlast a crash" {
     last_page = team.cy.get("/batches?status=draft&limit=1&from={page.text_at("next")}")
     expect references(page) == [first] and references(last_page) == [second]
     expect last_page.json_at("next") == "null"
+  })
+}
+
+fn is_refused_for(reply: Reply, parameter: Str) -> Bool {
+  reply.status() == 400
+    and reply.text_at("field") == parameter
+    and reply.text_at("message").contains(parameter)
+}
+
+test "a mistyped list is refused, but a real `next` outlasts a restart and its batches' status" {
+  with_server(() => {
+    team = hire_team()
+    (p, q, r) = (team.drafted(), team.drafted(), team.drafted())
+    expect is_refused_for(team.cy.get("/batches?state=sealed"), "state")
+    for from in ["nonsense", "%00", "%ff", "+", "0".repeat(9000)] {
+      expect is_refused_for(team.cy.get("/batches?from={from}"), "from")
+    }
+
+    for query in ["from=", "", "&%6cimit=3&"] {
+      expect references(team.cy.get("/batches?{query}")) == [p, q, r]
+    }
+
+    page = team.cy.get("/batches?status=draft&limit=2")
+    expect references(page) == [p, q]
+    for reference in [p, q] { expect send_approval(team.bo, reference).status() == 200 }
+    start([])
+    expect references(team.cy.get("/batches?status=draft&from={page.text_at("next")}")) == [r]
   })
 }
 
