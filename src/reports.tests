@@ -54,6 +54,38 @@ test "a mistyped list is refused, but a real `next` outlasts a restart and its b
   })
 }
 
+type Letter = u8 where 'a' <= it <= 'z'
+type Slip = drops | cuts_short | adds(Letter) | changes_to(Letter)
+
+fn mistyped(text: Str, slip: Slip, position: u8) -> Text {
+  at = position % text.size
+  match slip {
+    :drops => text[..at] + text[at + 1..]
+    :cuts_short => text[..max(at, 1)]
+    :adds(letter) => "{text[..at]}{Char(letter)}{text[at..]}"
+    :changes_to(letter) => "{text[..at]}{Char(letter)}{text[at + 1..]}"
+  }
+}
+
+test "any slip in a parameter's name or in `next` is refused" (slip: Slip, at: u8) {
+  with_server(() => {
+    team = hire_team()
+    (_, second) = (team.drafted(), team.drafted())
+    path = each("/batches?", "/batches?status=draft&")
+    next = team.cy.get("{path}limit=1").text_at("next")
+    expect references(team.cy.get("{path}from={next}")) == [second]
+    from = mistyped(next, slip, at)
+    expect from == next or is_refused_for(team.cy.get("{path}from={from}"), "from")
+
+    for name in ["status", "limit", "from"] {
+      typed = mistyped(name, slip, at)
+      for value in ["", "=", "=1"] {
+        expect typed == name or is_refused_for(team.cy.get("{path}{typed}{value}"), typed)
+      }
+    }
+  })
+}
+
 test "a batch is shown with its payments" {
   with_server(() => {
     team = hire_team()
