@@ -3,6 +3,7 @@ import csv
 import error
 import format
 import json { Json }
+import url
 import server/http { Request, Response, SignedIn }
 import server/sheets
 import server/verbs { Verbs }
@@ -20,25 +21,45 @@ pub fn add_routes(edit router: http.Router<Text>) {
 }
 
 type PageSize = Int where 1 <= it <= 200
-data Wanted is http.Query { status: Status?, from: Text = "", limit: PageSize = 50 }
+data Wanted is http.Query { status: Status?, from: Text?, limit: PageSize = 50 }
 
+// `next` is the reference of the page's last batch. No batch is ever removed, so that keeps its
+// place. The store's own cursor won't do, since a wrong one gives the first page.
 data Page { batches: List<Summary>, next: Text? }
 Page is Json { writes_null = true }
 
 // Lists the oldest first.
 fn list(_: SignedIn<Text>, request: Request, wanted: Wanted) -> Page {
+  refuse_other_parameters(request, ["status", "from", "limit"])
   database.read(request, state => {
+    if wanted.from is some(reference) and not state.batches.has(reference) {
+      fail error.with_field(error.bad_request("marks no place in the list"), "from")
+    }
+
     page = if wanted.status is some(status) {
       state.batches
         .all_with_key(it => it.status, status.name)
-        .page(wanted.from, wanted.limit, (reference, batch) => summary(reference, batch))
+        .after(wanted.from)
+        .page("", wanted.limit, (reference, batch) => summary(reference, batch))
     } else {
       state.batches.all()
-        .page(wanted.from, wanted.limit, (reference, batch) => summary(reference, batch))
+        .after(wanted.from)
+        .page("", wanted.limit, (reference, batch) => summary(reference, batch))
     }
 
-    Page { batches: page.items, next: page.next }
+    next = if page.next is none { none } else { page.items.last()?.reference }
+    Page { batches: page.items, next }
   })
+}
+
+// The router ignores a parameter that the route doesn't read.
+fn refuse_other_parameters(request: Request, names: [Str]) {
+  query = request.target().cut('?').1 else return
+  for parameter in url.parse_query(query) {
+    if not names.has(parameter.name) {
+      fail error.with_field(error.bad_request("isn't a parameter of this list"), parameter.name)
+    }
+  }
 }
 
 // The revision and the payments come in one response, so an approver knows which they've read.
