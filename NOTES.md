@@ -4,11 +4,6 @@
 - **May an unsent batch be canceled once a retry has cleared its `total_differs`?** We say no. The
   bank has said that it has that reference, and a retry doesn't change that, so rule 12 applies.
   Otherwise a retry and a quick cancel would get round the 409, and free invoices that were paid.
-- **May someone approve a draft that they once took over, but never revised?** We say no. The
-  ticket doesn't say who may approve after a take-over, so rule 4 covers everyone who has been the
-  batch's drafter. Otherwise someone with both duties could take a draft over, write its payments,
-  let a colleague take it back, and approve them. The price is that a take-over by mistake can't be
-  undone: if every approver has had the draft, it needs a new approver, or to be drafted again.
 
 ## What must always hold
 1. A truthful bank that keeps within `BANK_SETTLE_TIME` never accepts a batch twice, whenever the
@@ -16,7 +11,8 @@
 2. No byte about a batch reaches the bank until the start of its transmission is on disk.
 3. A batch only moves forward: draft, approved, sealed, transmitted, acknowledged. The one way out
    is to be canceled.
-4. Nobody approves a batch that they drafted, which is one that they started or ever took over.
+4. Nobody approves a batch that they drafted, which is one that they started or ever took over, even
+   if they never revised it.
 5. What is paid is what was approved, including each invoice number: an approval is of the revision
    that the approver read, and a batch's contents never change once it has left draft.
 6. A batch's total is exactly the sum of its payments.
@@ -62,6 +58,8 @@
   of a draft that's already yours gets 200, and changes nothing.
 - A batch's `drafter` is the clerk who has it, or had it last, and `drafted` is who started it. The
   drafters in between aren't shown, but their approval gets 403 `own_batch` too.
+- A take-over by mistake can't be undone. If every approver has had the draft, it needs a new
+  approver, or to be drafted again.
 - Someone may have several duties, or none. Everyone who is signed in, but for the bank, may read
   every batch. An admin has no duties, and can't be given any.
 - An admin gets 403 for dismissing themselves or a later admin, so the latest always remains. Those
