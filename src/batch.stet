@@ -37,7 +37,7 @@ pub type Batch {
   pub readonly approved: Signature? = none,
   pub readonly sealed: Signature? = none,
   pub readonly transmission: Transmission? = none,
-  // Whether a retry has cleared the problem `total_differs`. The bank may still have the batch.
+  // Whether an earlier problem was `total_differs`. The bank may still have the batch.
   pub readonly total_differed: Bool = false,
   // The bank's word that made it `transmitted`. It has none if an acknowledgment came first, or if
   // it was transmitted before these were kept.
@@ -161,12 +161,12 @@ pub fn Batch.count_send(edit self, earlier_sends: Int) {
 // A problem no longer matters once the bank has the batch.
 pub fn Batch.set_problem(edit self, problem: Problem?) {
   if @status is not :sealed { return }
+  if @transmission?.problem is some(:total_differs) { @total_differed = true }
   if edit @transmission is some(transmission) { transmission.problem = problem }
 }
 
 pub fn Batch.retry(edit self) {
   if @status is not :sealed { fail Refusal.wrong_status(@status) }
-  if @transmission?.problem is some(:total_differs) { @total_differed = true }
   @set_problem(none)
 }
 
