@@ -1,0 +1,2 @@
+
+2634339012 12691 24 2 4943

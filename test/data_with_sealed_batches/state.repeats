@@ -1,0 +1,1 @@
+ïËñ®ÓËg®k…ó-Æ¿õ»R¶Æ÷Øâ$K;\b7¾™Õ¥
