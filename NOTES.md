@@ -95,9 +95,9 @@
 - The bank may acknowledge a batch that it refused, unless that has been canceled. Its later word
   wins, and the batch is never sent again.
 - Lists are oldest first, 50 to a page unless `limit` says otherwise, and at most 200.
-- `GET /batches` gets 400, naming the parameter in `field`, for any but `status`, `limit` and `from`,
-  and for a `from` that's no batch's reference. An empty `from` gives the first page. A `next` keeps
-  its place after a restart, and whatever becomes of its page's batches.
+- `GET /batches` gets 400, naming the parameter in `field`, for any but `status`, `limit` and
+  `from`, and for a `from` that's no batch's reference. An empty `from` gives the first page. A
+  `next` keeps its place after a restart, and whatever becomes of its page's batches.
 - The sheet puts a ' before a cell that a spreadsheet would run or alter, such as `=1+1`, `0012`,
   `March 2027` or an amount of over 15 digits. It knows the months only in English. Its last
   columns are `invoice` and `invoice_total`, which are empty for a payment with no invoice.

@@ -78,7 +78,7 @@ An admin who has lost their password gets back in the same way, under a new name
 
 Send a login's token or an API key as a bearer token. A person's key works on the routes under
 /batches and /invoices. A write that repeats an `idempotency-key` header gets the first response
-again.
+again, except that adding a person, setting their password or making a key gets 409 `already_done`.
 
 | Route | Who | What |
 |-|-|-|
@@ -89,7 +89,7 @@ again.
 | `POST /batches/:reference/seal` | clerk | Seals it, which starts its transmission |
 | `POST /batches/:reference/retry` | operator | Has a sealed batch tried now |
 | `POST /batches/:reference/cancel` | any duty | Cancels it, with a `{reason}`. A sealed one takes an operator |
-| `GET /batches?status=&limit=&from=` | team | Lists batches. `from` is the last page's `next` |
+| `GET /batches?status=&limit=&from=` | team | Lists batches. `from` is the last page's `next`. A wrong one, or any other parameter, gets 400 |
 | `GET /batches/:reference` | team | Shows a batch, with its payments and its transmission |
 | `GET /batches/:reference/payments.csv` | team | Downloads its payments as a sheet |
 | `GET /invoices?account=&invoice=` | team | Says what's been paid of an invoice, and by which batches |
@@ -188,8 +188,7 @@ src/invoices.stet, and the claims of `Batch` and `Contents`):
 - It's canceled only as a draft, when approved, when sealed with the problem `refused`, or when
   sealed with no sends and no record of `total_differs`. A retry doesn't erase that record. The
   account that cancels it has a duty, and is an operator's if it's sealed. The batch saves who
-  canceled it and when, keeps everything else on record, and never changes again. So no send of it
-  begins after that.
+  canceled it and when, keeps everything else on record, and never changes again.
 - The change that seals it, or clears the problem `refused` or `total_differs` for a retry, leaves
   it with a job, which is the queued work of taking it to the bank. This rests on a check at run
   time, that a job which was just added is in the queue.
@@ -205,7 +204,7 @@ src/invoices.stet, and the claims of `Batch` and `Contents`):
 Proved of single steps, where a try is one attempt by a job to take its batch to the bank:
 - The step that takes a batch over succeeds exactly when it's a draft, and leaves the taker as its
   drafter. It changes nothing if it's refused, or if the draft is already theirs.
-- The step that cancels a batch succeeds in each of the cases above.
+- The step that cancels a batch succeeds for an operator in each of the cases above.
 - The route that approves does so only for the batch and the revision that the approver named.
 - The check of a draft or a revision refuses it exactly when saving it would leave one of its
   invoices with two totals, or overpaid. Each clash that it finds is at a payment whose invoice

@@ -1,7 +1,8 @@
 // Takes each sealed batch to the bank, and never so that the bank could accept it twice.
 //
 // A sealed batch has one job in the queue, which outlasts any stop and is tried until it's done.
-// Every try starts from the top, and relies only on what is on disk and what the bank says.
+// Every try starts from the top, and relies only on what is on disk, what the bank says, and the
+// hold that began when the service started.
 import error
 import semaphore
 import tasks
