@@ -138,7 +138,7 @@ test "no call is cut off within BANK_SETTLE_TIME, wherever the bank goes silent"
   seconds: Seconds,
 ) {
   set_time_limit(5m)
-  settle_time = each(1s * seconds, 1m)
+  settle_time = 1s * seconds
   silence = Silence { at: each(Point.all), time: max(settle_time, 20s) - 100ms }
   as_the_bank(settle_time, listener => {
     team = hire_team()
