@@ -1,10 +1,5 @@
 # Notes
 
-## Open questions
-- **May an unsent batch be canceled once a retry has cleared its `total_differs`?** We say no. The
-  bank has said that it has that reference, and a retry doesn't change that, so rule 12 applies.
-  Otherwise a retry and a quick cancel would get round the 409, and free invoices that were paid.
-
 ## What must always hold
 1. A truthful bank that keeps within `BANK_SETTLE_TIME` never accepts a batch twice, whenever the
    service is stopped, and even across a restore.
@@ -30,6 +25,7 @@
 16. Taking over a draft changes nothing about its title, payments, total or revision, or what counts
     toward an invoice.
 17. No call to the bank times out before `BANK_SETTLE_TIME` has passed.
+18. An unsent batch that has ever had `total_differs` can't be canceled, even after a retry.
 
 ## Other rules
 - Amounts are in one currency, are over zero, and have at most two places. A draft whose total would
@@ -85,7 +81,7 @@
 - A batch is never sent if the bank has its reference with another total (`total_differs`).
 - A cancel by someone with no duty gets 403 `not_your_duty`, whatever the batch. Otherwise a
   transmitted, acknowledged or canceled batch gets 409 `wrong_status`. A sealed one that isn't
-  `refused` gets 409 `may_be_at_bank` if it has been sent, or has ever had `total_differs`. For any
+  `refused` gets 409 `may_be_at_bank` if it has been sent, or if rule 18 applies. For any
   other sealed one, anyone but an operator gets 403 `not_your_duty`. The reason has a title's rules.
 - A canceled batch keeps its contents, signatures and transmission, and can still be read and
   downloaded. Revising, taking over, approving, sealing or retrying it gets 409 `wrong_status`.
