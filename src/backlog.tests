@@ -1,6 +1,6 @@
 // Many batches that are waiting out BANK_SETTLE_TIME at once.
 import server/scenarios { Peers, becomes_true, kill, set_peer, start, wait }
-import ./office { Team, hire_team, send_retry, send_seal }
+import ./office { Team, hire_team, send_retry, send_seal, with_server, with_settle_time }
 import ./test_bank { TestBank }
 
 with scenarios, Peers = TestBank {}
@@ -30,7 +30,7 @@ fn accepted_at(reference: Str) -> MonotonicTime {
 
 test "a hundred resends wait together, and don't hold up a new batch" {
   set_time_limit(5m)
-  office.with_settings(["BANK_SETTLE_TIME=3s"], () => {
+  with_settle_time(3s, () => {
     team = hire_team()
     references = refused_batches(team, 100)
     fresh = team.approved()
@@ -76,7 +76,7 @@ fn start_waits(team: Team, references: [Text], cause: Cause) -> List<MonotonicTi
 
 // The bank takes `lag` over each call, so it needs `round` to answer one about every batch.
 fn check_backlog(count: Int, cause: Cause, lag: Duration) {
-  office.with_settings(["BANK_SETTLE_TIME=9m"], () => {
+  with_settle_time(9m, () => {
     team = hire_team()
     references = refused_batches(team, count)
     Peers.set_lag(lag)
@@ -118,7 +118,7 @@ test "nor do 200 of them, even at a bank that's nearly too slow to answer" {
 
 test "nor do 200 that have never been sent, and are held after a start" {
   set_time_limit(5m)
-  office.with_server(() => {
+  with_server(() => {
     team = hire_team()
     set_peer("bank", :stall)
     references = List.filled_by(200, _ => team.sealed())
@@ -139,7 +139,7 @@ test "nor do 200 that have never been sent, and are held after a start" {
 
 test "batches that fail while 200 wait don't leave a new one without a place" {
   set_time_limit(5m)
-  office.with_settings(["BANK_SETTLE_TIME=2h"], () => {
+  with_settle_time(2h, () => {
     team = hire_team()
     _ = retry_all(team, refused_batches(team, 200))
     wait(5s)

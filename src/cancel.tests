@@ -1,19 +1,15 @@
 // Stopping a batch for good.
 import tasks
 import server/scenarios {
-  PeerResponse, Peers, Reply, becomes_true, checkpoint, set_disk_fault, set_peer, wait,
+  PeerResponse, Peers, becomes_true, checkpoint, set_disk_fault, set_peer, wait,
 }
 import ./office {
-  Stop, Team, bank_caller, for_invoice, hire, hire_team, march, restart_after, send_approval,
-  send_cancel, send_receipt, send_retry, send_seal,
+  Stop, Team, bank_caller, for_invoice, hire, hire_team, march, refusal, restart_after,
+  send_approval, send_cancel, send_receipt, send_retry, send_seal, with_settle_time,
 }
 import ./test_bank { Habit, TestBank }
 
 with scenarios, Peers = TestBank {}
-
-fn with_server(scene: fn()) { office.with_settings(["BANK_SETTLE_TIME=3s"], scene) }
-
-fn refusal(reply: Reply) -> Text { "{reply.status()} {reply.text_at("error")}" }
 
 // Seals a batch for 100.00, and returns its reference once the bank has refused it. The bank would
 // then accept it.
@@ -28,7 +24,7 @@ fn refused(team: Team) -> Text {
 }
 
 test "anyone with a duty cancels a draft, which can then only be read" {
-  with_server(() => {
+  with_settle_time(3s, () => {
     team = hire_team()
     reference = team.drafted()
     expect refusal(send_cancel(hire("ed", []), reference)) == "403 not_your_duty"
@@ -52,7 +48,7 @@ test "anyone with a duty cancels a draft, which can then only be read" {
 }
 
 test "a reason has a title's rules" {
-  with_server(() => {
+  with_settle_time(3s, () => {
     team = hire_team()
     reference = team.drafted()
     for reason in ["", "a".repeat(141), "two\nlines", "\u{3164}", "soft\u{ad}hyphen"] {
@@ -65,7 +61,7 @@ test "a reason has a title's rules" {
 }
 
 test "an approved batch that is canceled keeps its approval, and can't be sealed" {
-  with_server(() => {
+  with_settle_time(3s, () => {
     team = hire_team()
     since = checkpoint()
     reference = team.approved()
@@ -78,7 +74,7 @@ test "an approved batch that is canceled keeps its approval, and can't be sealed
 }
 
 test "an operator cancels a refused batch, which is never sent again" {
-  with_server(() => {
+  with_settle_time(3s, () => {
     (team, bank) = (hire_team(), bank_caller())
     reference = refused(team)
     since = checkpoint()
@@ -105,7 +101,7 @@ test "an operator cancels a refused batch, which is never sent again" {
 }
 
 test "a refused batch can't be canceled while it's being retried, or once it's transmitted" {
-  with_server(() => {
+  with_settle_time(3s, () => {
     team = hire_team()
     reference = refused(team)
     expect send_retry(team.cy, reference).status() == 202
@@ -116,7 +112,7 @@ test "a refused batch can't be canceled while it's being retried, or once it's t
 }
 
 test "an operator cancels a sealed batch that has never been sent, and then it never is" {
-  office.with_server(() => {
+  with_settle_time(1m, () => {
     team = hire_team()
     set_peer("bank", each(:status(503), :slow(10s), :stall, :down))
     reference = team.sealed(for_invoice)
@@ -144,7 +140,7 @@ test "an operator cancels a sealed batch that has never been sent, and then it n
 }
 
 test "a batch that has been sent can't be canceled while the bank doesn't say what became of it" {
-  with_server(() => {
+  with_settle_time(3s, () => {
     team = hire_team()
     Peers.set_habit(each(Habit.is_busy, Habit.loses))
     reference = team.sealed()
@@ -167,7 +163,7 @@ test "a batch that has been sent can't be canceled while the bank doesn't say wh
 }
 
 test "a batch can't be canceled if the bank has its reference with another total" {
-  with_server(() => {
+  with_settle_time(3s, () => {
     team = hire_team()
     reference = team.approved()
     Peers.has_from_before(reference, 99.00)
@@ -186,7 +182,7 @@ test "a batch can't be canceled if the bank has its reference with another total
   })
 }
 
-// Each of these delays is within the default BANK_SETTLE_TIME.
+// Each of these delays is within the minute that the tests below give the bank to settle.
 table Line | response: PeerResponse {
   clear    | :ok
   down     | :down
@@ -218,7 +214,7 @@ test "whatever the bank does, a batch ends up canceled or paid, and never both" 
   patience: Patience,
 ) {
   set_time_limit(5m)
-  office.with_server(() => {
+  with_settle_time(1m, () => {
     team = hire_team()
     Peers.set_habit(each(first, Habit.refuses))
     reference = team.sealed()
@@ -251,7 +247,7 @@ test "an operator's cancel is refused only once a send has begun, and no send fo
   events: Events,
 ) {
   set_time_limit(5m)
-  office.with_server(() => {
+  with_settle_time(1m, () => {
     team = hire_team()
     set_peer("bank", first.response, optional: true)
     reference = team.sealed()
@@ -272,7 +268,7 @@ test "an operator's cancel is refused only once a send has begun, and no send fo
 
 test "when a cancel races the first send, it either stops the batch or gets 409" {
   set_time_limit(5m)
-  with_server(() => {
+  with_settle_time(3s, () => {
     team = hire_team()
     reference = team.approved()
     Peers.set_lag(1s)
@@ -295,7 +291,7 @@ test "when a cancel races the first send, it either stops the batch or gets 409"
 
 test "when a cancel races a seal, a retry or an acknowledgment, it wins or gets 409" {
   set_time_limit(5m)
-  with_server(() => {
+  with_settle_time(3s, () => {
     (team, bank) = (hire_team(), bank_caller())
     rival = each("seal", "retry", "acknowledge")
     reference = if rival == "seal" { team.approved() } else { refused(team) }
@@ -325,7 +321,7 @@ test "when a cancel races a seal, a retry or an acknowledgment, it wins or gets 
 
 test "whatever fails, a cancel that was answered is kept" {
   set_time_limit(5m)
-  with_server(() => {
+  with_settle_time(3s, () => {
     team = hire_team()
     reference = refused(team)
     reply = simulate(() => send_cancel(team.cy, reference))

@@ -3,7 +3,7 @@ import json
 import tasks
 import server/scenarios { Peers, Reply, TestClient, anonymous, becomes_true }
 import ./office {
-  Team, bank_caller, hire, hire_team, restart_after, send_approval, send_cancel, send_seal,
+  Team, bank_caller, hire, hire_team, refusal, restart_after, send_approval, send_cancel, send_seal,
   with_server,
 }
 import ./test_bank { TestBank }
@@ -82,8 +82,6 @@ fn drafted(clerk: TestClient, payments: [Text]) -> Text {
 fn look_up(client: TestClient, invoice: Str) -> Reply {
   client.get("/invoices?account={x}&invoice={invoice.percent_encode()}")
 }
-
-fn refusal(reply: Reply) -> Text { "{reply.status()} {reply.text_at("error")}" }
 
 fn clash(payment: Int, problem: Str, batches: [Text]) -> Text {
   json.object().put("payment", payment).put("problem", problem).put("batches", batches).finish()

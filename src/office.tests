@@ -5,7 +5,12 @@ import server/scenarios {
 }
 import ./main
 
+// This leaves BANK_SETTLE_TIME at its default of one minute.
 pub fn with_server(scene: fn()) { with_settings([], scene) }
+
+pub fn with_settle_time(time: Duration, scene: fn()) {
+  with_settings(["BANK_SETTLE_TIME={time}"], scene)
+}
 
 pub fn with_settings(more: [Str], scene: fn()) {
   usual: [Str] = [
@@ -117,6 +122,9 @@ pub fn send_cancel(client: TestClient, reference: Str, reason: Str = "Wrong mont
 pub fn send_receipt(bank: TestClient, reference: Str, total: Str = "1250.75") -> Reply {
   bank.post("/acknowledgments", "\{\"reference\":\"{reference}\",\"total\":{total}\}")
 }
+
+// A refusal's status and code, as in "409 wrong_status".
+pub fn refusal(reply: Reply) -> Text { "{reply.status()} {reply.text_at("error")}" }
 
 // Each of these takes a batch as far as its name says, and returns the reference.
 pub fn Team.drafted(self, batch: Str = march) -> Text {

@@ -5,7 +5,7 @@ import server/scenarios {
 }
 import ./office {
   Stop, Team, hire_team, restart_after, send_approval, send_cancel, send_retry, send_seal,
-  with_server,
+  with_server, with_settle_time,
 }
 import ./test_bank { TestBank }
 
@@ -93,7 +93,7 @@ test "a batch is paid once, whatever its backup says and whatever follows the re
   events: Events,
 ) {
   set_time_limit(5m)
-  office.with_settings(["BANK_SETTLE_TIME=20s"], () => {
+  with_settle_time(20s, () => {
     team = hire_team()
     reference = batch_at(stage, team)
     backup = back_up()

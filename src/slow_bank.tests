@@ -3,7 +3,9 @@
 import json
 import net
 import server/scenarios { Peers, becomes_true, set_peer, wait }
-import ./office { Team, for_invoice, hire_team, send_cancel, with_server }
+import ./office {
+  Team, for_invoice, hire_team, send_cancel, with_server, with_settings, with_settle_time,
+}
 import ./test_bank { TestBank }
 
 with scenarios, Peers = TestBank {}
@@ -42,8 +44,8 @@ const bank_port: net.Port = 9000
 
 // Runs a scene that takes the bank's calls itself, from the listener that it's given.
 fn as_the_bank(settle_time: Duration, scene: fn(net.Conn)) {
-  settings = ["BANK_URL=http://127.0.0.1:{bank_port}", "BANK_SETTLE_TIME={settle_time.seconds()}s"]
-  office.with_settings([settings[0], settings[1]], () => {
+  bank_url = "http://127.0.0.1:{bank_port}"
+  with_settings(["BANK_URL={bank_url}", "BANK_SETTLE_TIME={settle_time}"], () => {
     :ok(listener) = Net.listen("127.0.0.1", bank_port) else panic("the bank's port is in use")
     scene(listener)
   })
@@ -101,8 +103,8 @@ test "10,000 payments get to a bank that reads 125,000 bytes a second" {
 }
 
 test "a call that's never answered ends after BANK_SETTLE_TIME, or 20 seconds if that's longer" {
-  (setting, limit) = each(("1m", 1m), ("3s", 20s), ("5m", 5m))
-  office.with_settings(["BANK_SETTLE_TIME={setting}"], () => {
+  (settle_time, limit) = each((1m, 1m), (3s, 20s), (5m, 5m))
+  with_settle_time(settle_time, () => {
     team = hire_team()
     set_peer("bank", :stall)
     reference = team.sealed()

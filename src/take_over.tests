@@ -2,8 +2,8 @@
 import tasks
 import server/scenarios { Peers, Reply, TestClient, becomes_true, wait }
 import ./office {
-  add_person, admin, bank_caller, hire, hire_team, key_for, log_in, restart_after, send_approval,
-  send_cancel, send_seal, send_take_over, with_server,
+  add_person, admin, bank_caller, hire, hire_team, key_for, log_in, refusal, restart_after,
+  send_approval, send_cancel, send_seal, send_take_over, with_server,
 }
 import ./test_bank { TestBank }
 
@@ -32,8 +32,6 @@ fn Person.revise(self, reference: Str, amount: Str) -> Reply {
 }
 
 fn Person.take_over(self, reference: Str) -> Reply { send_take_over(@client, reference) }
-
-fn refusal(reply: Reply) -> Text { "{reply.status()} {reply.text_at("error")}" }
 
 test "a draft passes from clerk to clerk, and goes on to the bank" {
   with_server(() => {

@@ -4,7 +4,9 @@ import server/scenarios {
   Peers, TestClient, becomes_true, checkpoint, consistently, day, kill, move_clock, power_loss,
   send_sigterm, set_disk_fault, set_peer, start, stored_rows, wait,
 }
-import ./office { Stop, Team, hire_team, restart_after, send_retry, send_seal, with_server }
+import ./office {
+  Stop, Team, hire_team, restart_after, send_retry, send_seal, with_server, with_settle_time,
+}
 import ./test_bank { Habit, TestBank }
 
 with scenarios, Peers = TestBank {}
@@ -96,7 +98,7 @@ test "a stop cuts short the wait for the bank, but doesn't skip it" {
 }
 
 test "a batch isn't sent again until all of BANK_SETTLE_TIME has passed" {
-  office.with_settings(["BANK_SETTLE_TIME=20m"], () => {
+  with_settle_time(20m, () => {
     team = hire_team()
     reference = send_to_bank_that(:loses, team)
     wait(10m)
@@ -223,7 +225,7 @@ fn hang_in_late_try(team: Team) -> Text {
 }
 
 test "a retry isn't lost in a try that is about to time out" {
-  office.with_settings(["BANK_SETTLE_TIME=20s"], () => {
+  with_settle_time(20s, () => {
     team = hire_team()
     reference = hang_in_late_try(team)
     set_peer("bank", :ok)
@@ -237,7 +239,7 @@ type HalfSeconds = Int where 0 <= it <= 50
 
 test "whenever an operator retries, a try follows" (after: HalfSeconds, is_disk_slow: Bool) {
   set_time_limit(5m)
-  office.with_settings(["BANK_SETTLE_TIME=20s"], () => {
+  with_settle_time(20s, () => {
     team = hire_team()
     reference = hang_in_late_try(team)
     if is_disk_slow { set_disk_fault(:slow(500ms)) }
