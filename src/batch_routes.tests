@@ -1,13 +1,10 @@
 import json
 import tasks
 import server/scenarios { TestClient, anonymous }
+import /test/drafts { batch_of, pay, paying }
 import ./office { hire, hire_team, key_for, march, send_approval, send_seal, with_server }
 
 with scenarios
-
-fn batch_of(payments: Str) -> Text { `{"title":"April","payments":[` + payments + "]}" }
-
-fn payment_of(amount: Str) -> Text { `{"payee":"Acme","account":"GB1","amount":` + amount + "}" }
 
 test "a draft's total is the sum of its payments" {
   with_server(() => {
@@ -21,19 +18,19 @@ test "a draft's total is the sum of its payments" {
 test "a draft with no payments, or a bad one, is refused" {
   with_server(() => {
     ann = hire("ann", ["clerk"])
-    for payments in [
-      "",
-      payment_of("0"),
-      payment_of("-1"),
-      payment_of("0.001"),
-      payment_of("92233720368547758.08"),
-      payment_of("1").replace("Acme", " "),
-      payment_of("1").replace("Acme", "a".repeat(141)),
-      payment_of("1").replace("Acme", `Ac\nme`),
-      payment_of("1").replace("Acme", `Ac\u202eme`),
-      payment_of("1").replace("GB1", "gb 1"),
+    expect ann.post("/batches", batch_of([])).status() == 400
+    for payment in [
+      pay("0"),
+      pay("-1"),
+      pay("0.001"),
+      pay("92233720368547758.08"),
+      pay("1", payee: " "),
+      pay("1", payee: "a".repeat(141)),
+      pay("1", payee: "Ac\nme"),
+      pay("1", payee: "Ac\u{202e}me"),
+      pay("1", to: "gb 1"),
     ] {
-      expect ann.post("/batches", batch_of(payments)).status() == 400
+      expect ann.post("/batches", batch_of([payment])).status() == 400
     }
   })
 }
@@ -44,7 +41,7 @@ test "a payee that shows as nothing, or hides text from the approver, is refused
 
     // A Hangul filler, a soft hyphen, and "Acme" with "Evil" after it in tag characters.
     payee = each("\u{3164}", "\u{ad}", "Acme\u{e0045}\u{e0076}\u{e0069}\u{e006c}")
-    expect ann.post("/batches", batch_of(payment_of("1").replace("Acme", payee))).status() == 400
+    expect ann.post("/batches", batch_of([pay("1", payee: payee)])).status() == 400
   })
 }
 
@@ -115,9 +112,9 @@ test "a title or a payee has something to see, in any script" {
 test "a draft whose total would overflow is refused" {
   with_server(() => {
     ann = hire("ann", ["clerk"])
-    most = payment_of("92233720368547758.07")
-    expect ann.post("/batches", batch_of(most)).json_at("total") == "92233720368547758.07"
-    refusal = ann.post("/batches", batch_of("{most},{payment_of("0.01")}"))
+    most = pay("92233720368547758.07")
+    expect ann.post("/batches", batch_of([most])).json_at("total") == "92233720368547758.07"
+    refusal = ann.post("/batches", batch_of([most, pay("0.01")]))
     expect refusal.status() == 400 and refusal.text_at("error") == "total_too_large"
   })
 }
@@ -153,7 +150,7 @@ test "only its drafter revises a batch, and only until it's approved" {
   with_server(() => {
     team = hire_team()
     reference = team.drafted()
-    april = batch_of(payment_of("9.99"))
+    april = paying("9.99")
     other_clerk = hire("di", ["clerk", "approver"])
     expect other_clerk.put("/batches/{reference}", april).text_at("error") == "not_the_drafter"
 
@@ -174,7 +171,7 @@ test "when a revision races an approval, only one of them happens" {
     (revised, approved) = simulate(
       only: [],
       () => tasks.all(
-        () => team.ann.put("/batches/{reference}", batch_of(payment_of("1000000"))),
+        () => team.ann.put("/batches/{reference}", paying("1000000")),
         () => send_approval(team.bo, reference),
       ),
     )

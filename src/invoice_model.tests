@@ -2,6 +2,7 @@
 // them after each one. The model keeps no index, and goes through every payment every time.
 import json { Json }
 import server/scenarios { Peers, Reply, TestClient, becomes_true, wait }
+import /test/drafts { batch_of, pay }
 import ./contents { Money }
 import ./office {
   Stop, Team, bank_caller, hire, hire_team, restart_after, send_approval, send_cancel, send_receipt,
@@ -37,16 +38,13 @@ fn Line.total(self) -> Int { @whole.cents else @cents }
 fn Line.is_for(self, invoice: Spelling) -> Bool { @invoice?.which == invoice.which }
 
 fn Line.json(self) -> Text {
-  start = json.object().put("payee", "Acme").put("amount", Money.units(@cents))
-  spelling = @invoice else return start.put("account", "GB1").finish()
-  named = start.put("account", spelling.account).put("invoice", spelling.number)
-  total = @whole.cents else return named.finish()
-  named.put("invoice_total", Money.units(total)).finish()
+  amount = Money.units(@cents).text()
+  spelling = @invoice else return pay(amount, to: "GB1")
+  total = @whole.cents.map(cents => Money.units(cents).text())
+  pay(amount, spelling.number, of: total, to: spelling.account)
 }
 
-fn body_of(lines: Lines) -> Text {
-  `{"title":"May","payments":[` + lines.map(line => line.json()).join(",") + "]}"
-}
+fn body_of(lines: Lines) -> Text { batch_of(lines.map(line => line.json())) }
 
 // The model is a list of these, oldest first. `drafter` is a position among the clerks.
 data Saved { reference: Text, status: Text = "draft", lines: Lines, drafter: Int = 0 }

@@ -2,6 +2,7 @@
 import json
 import tasks
 import server/scenarios { Peers, Reply, TestClient, anonymous, becomes_true }
+import /test/drafts { batch_of, pay, usual_account }
 import ./office {
   Team, bank_caller, hire, hire_team, refusal, restart_after, send_approval, send_cancel, send_seal,
   with_server,
@@ -10,18 +11,7 @@ import ./test_bank { TestBank }
 
 with scenarios, Peers = TestBank {}
 
-const x = "GB29NWBK60161331926819"
-const y = "DE89370400440532013000"
-
-// A payment, as JSON. The amounts are texts, so that they can be ones that are refused.
-fn pay(amount: Str, invoice: Str? = none, of: Str? = none, to: Str = x) -> Text {
-  var fields = "\"payee\":\"Acme\",\"account\":\"{to}\",\"amount\":{amount},\"memo\":\"\""
-  if invoice is some(number) { fields.add(",\"invoice\":{json.quote(number)}") }
-  if of is some(total) { fields.add(",\"invoice_total\":{total}") }
-  "\{{fields}\}"
-}
-
-fn batch_of(payments: [Text]) -> Text { `{"title":"May","payments":[` + payments.join(",") + "]}" }
+const other_account = "DE89370400440532013000"
 
 fn draft(clerk: TestClient, payments: [Text]) -> Reply {
   clerk.post("/batches", batch_of(payments))
@@ -41,10 +31,10 @@ test "a batch shows each invoice with its total, and how many payments have none
     reference = reply.text_at("reference")
     shown = team.look_at(reference)
     expect shown.int_at("without_invoice") == 1
-    expect shown.json_at("payments.0") == pay("100.00", "INV-007", of: "100.00")
-    expect shown.json_at("payments.1") == pay("20.00")
+    expect shown.json_at("payments.0") == pay("100.00", "INV-007", of: "100.00", memo: "")
+    expect shown.json_at("payments.1") == pay("20.00", memo: "")
 
-    part = pay("30.00", " inv/8 ", of: "90.00")
+    part = pay("30.00", " inv/8 ", of: "90.00", memo: "")
     expect revise(team.ann, reference, [part]).int_at("without_invoice") == 0
     expect team.look_at(reference).json_at("payments.0") == part
   })
@@ -68,7 +58,7 @@ test "a bad invoice number or total is refused" {
       pay("50.00", " ~7"),
       pay("50.00", "K1", of: "50.00"),
       pay("50.00", "K2", of: "92233720368547758.07"),
-      pay("50.00", of: "null").replace(`"memo":""`, `"invoice":null`),
+      pay("50.00", "K3", of: "null").replace(`"K3"`, "null"),
     ] {
       expect draft(team.ann, [payment]).status() == 201
     }
@@ -80,7 +70,7 @@ fn drafted(clerk: TestClient, payments: [Text]) -> Text {
 }
 
 fn look_up(client: TestClient, invoice: Str) -> Reply {
-  client.get("/invoices?account={x}&invoice={invoice.percent_encode()}")
+  client.get("/invoices?account={usual_account}&invoice={invoice.percent_encode()}")
 }
 
 fn clash(payment: Int, problem: Str, batches: [Text]) -> Text {
@@ -98,13 +88,14 @@ test "an invoice is paid once, however its number is spelled and whoever the pay
   with_server(() => {
     (team, di) = (hire_team(), hire("di", ["clerk"]))
     a = drafted(team.ann, [pay("100.00", "INV-007"), pay("20.00")])
-    again = [pay("5.00", to: y), pay("100.00", "inv 007").replace("Acme", "Bolt")]
+    again = [pay("5.00", to: other_account), pay("100.00", "inv 007", payee: "Bolt")]
     expect has_clashes(draft(di, again), [clash(2, "overpaid", [a])])
     expect has_clashes(draft(di, again.map(payment => payment.replace("100.00", "99.00"))), [
       clash(2, "other_total", [a]),
     ])
     expect team.cy.get("/batches").int_at("batches.size") == 1
-    expect draft(di, [pay("100.00", "INV-007", to: y), pay("100.00", "INV-7")]).status() == 201
+    expect draft(di, [pay("100.00", "INV-007", to: other_account), pay("100.00", "INV-7")]).status()
+      == 201
 
     // An account and a number don't run together.
     expect draft(di, [pay("1.00", "23", to: "1"), pay("1.00", "3", to: "12")]).status() == 201
@@ -237,7 +228,8 @@ test "a lookup says what's paid, what's pending and what remains" {
       clash(1, "overpaid", [b, c]),
     ])
     expect refusal(look_up(team.cy, "42")) == "404 unknown_invoice"
-    expect refusal(team.cy.get("/invoices?account={y}&invoice=0042")) == "404 unknown_invoice"
+    expect refusal(team.cy.get("/invoices?account={other_account}&invoice=0042"))
+      == "404 unknown_invoice"
   })
 }
 
@@ -250,7 +242,7 @@ test "a lookup takes an account, a number and someone on the team" {
       "invoice=K1",
       "account=&invoice=K1",
       "account=gb1&invoice=K1",
-      "account={x}",
+      "account={usual_account}",
     ] {
       expect team.cy.get("/invoices?{query}").status() == 400
     }

@@ -3,6 +3,7 @@
 // this.
 import json
 import server/scenarios { Peers, Reply, TestClient, becomes_true, wait }
+import /test/drafts { paying }
 import ./contents { Money }
 import ./office {
   Stop, add_person, bank_caller, log_in, restart_after, send_approval, send_cancel, send_retry,
@@ -103,11 +104,6 @@ fn Model.apply(edit self, step: Step) -> Text? {
   none
 }
 
-fn paying(cents: Int) -> Text {
-  `{"title":"March","payments":[{"payee":"Acme","account":"GB1","amount":`
-    + "{Money.units(cents)}}]}"
-}
-
 data Office { ids: List<Text>, people: List<TestClient>, bank: TestClient }
 
 fn Office.client(self, person: Person) -> TestClient { @people[Int(person)] }
@@ -119,7 +115,8 @@ fn Office.acknowledge(self, reference: Str, cents: Int) -> Reply {
 
 fn Office.send(self, step: Step, reference: Str, model: Model) -> Reply {
   match step {
-    :revise(person, cents) => @client(person).put("/batches/{reference}", paying(cents))
+    :revise(person, cents) =>
+      @client(person).put("/batches/{reference}", paying(Money.units(cents).text()))
     :take_over(person) => send_take_over(@client(person), reference)
     :approve(person) => send_approval(@client(person), reference, model.revision)
     :approve_first_revision(person) => send_approval(@client(person), reference, 1)
@@ -191,7 +188,9 @@ test "the service agrees with a plain model of its batches" (actions: Actions) {
 
     var models = [Person.di, :ann, :ann].map(starter => Model { starter, drafter: starter })
     references = models.map(model => {
-      office.client(model.drafter).post("/batches", paying(model.cents)).text_at("reference")
+      office.client(model.drafter)
+        .post("/batches", paying(Money.units(model.cents).text()))
+        .text_at("reference")
     })
 
     for action in opening + actions {

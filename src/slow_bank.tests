@@ -3,6 +3,7 @@
 import json
 import net
 import server/scenarios { Peers, becomes_true, set_peer, wait }
+import /test/drafts { large_batch, pay }
 import ./office {
   Team, for_invoice, hire_team, send_cancel, with_server, with_settings, with_settle_time,
 }
@@ -51,13 +52,8 @@ fn as_the_bank(settle_time: Duration, scene: fn(net.Conn)) {
   })
 }
 
-// Each payment is 1.00, and about 370 bytes long.
-fn large_batch(count: Int) -> Text {
-  text = "a".repeat(140)
-  payment = json.object().put("payee", text).put("memo", text).put("amount", 1)
-  payments = List.filled(count, payment.put("account", "GB29NWBK60161331926819").finish())
-  `{"title":"Big","payments":[` + payments.join(",") + "]}"
-}
+// This is about 370 bytes long.
+const long_payment = pay("1", payee: "a".repeat(140), memo: "a".repeat(140))
 
 fn next_call(listener: net.Conn) -> net.Conn {
   :ok(call) = Net.accept(listener) else panic("the bank wasn't called")
@@ -89,7 +85,7 @@ test "10,000 payments get to a bank that reads 125,000 bytes a second" {
   set_time_limit(5m)
   as_the_bank(1m, listener => {
     team = hire_team()
-    reference = team.sealed(large_batch(10_000))
+    reference = team.sealed(large_batch(10_000, long_payment))
     question = next_call(listener)
     read_request(question, "GET")
     _ = Net.write(question, denial)
@@ -144,7 +140,8 @@ test "no call is cut off within BANK_SETTLE_TIME, wherever the bank goes silent"
   silence = Silence { at: each(Point.all), time: max(settle_time, 20s) - 100ms }
   as_the_bank(settle_time, listener => {
     team = hire_team()
-    reference = team.sealed(large_batch(600))  // This is too large for the network's buffers.
+    batch = large_batch(600, long_payment)  // This is too large for the network's buffers.
+    reference = team.sealed(batch)
     answer(listener, "GET", denial, silence)
     answer(listener, "POST", receipt(reference, 600), silence)
     wait(1s)

@@ -1,6 +1,7 @@
 // Taking over a colleague's draft.
 import tasks
 import server/scenarios { Peers, Reply, TestClient, becomes_true, wait }
+import /test/drafts { paying, usual_account }
 import ./office {
   add_person, admin, bank_caller, hire, hire_team, key_for, log_in, refusal, restart_after,
   send_approval, send_cancel, send_seal, send_take_over, with_server,
@@ -9,8 +10,6 @@ import ./test_bank { TestBank }
 
 with scenarios, Peers = TestBank {}
 
-const x = "GB29NWBK60161331926819"
-
 data Person { id: Text, client: TestClient }
 
 fn Person.new(name: Str, duties: [Text] = ["clerk"]) -> Person {
@@ -18,17 +17,12 @@ fn Person.new(name: Str, duties: [Text] = ["clerk"]) -> Person {
   Person { id, client: log_in(name) }
 }
 
-fn paying(amount: Str) -> Text {
-  `{"title":"May","payments":[{"payee":"Acme","invoice":"INV-1",`
-    + "\"account\":\"{x}\",\"amount\":{amount}\}]\}"
-}
-
 fn Person.draft(self, body: Str) -> Text { @client.post("/batches", body).text_at("reference") }
 
 fn Person.look_at(self, reference: Str) -> Reply { @client.get("/batches/{reference}") }
 
 fn Person.revise(self, reference: Str, amount: Str) -> Reply {
-  @client.put("/batches/{reference}", paying(amount))
+  @client.put("/batches/{reference}", paying(amount, "INV-1"))
 }
 
 fn Person.take_over(self, reference: Str) -> Reply { send_take_over(@client, reference) }
@@ -39,7 +33,7 @@ test "a draft passes from clerk to clerk, and goes on to the bank" {
     (bo, cy) = (Person("bo", ["approver"]), Person("cy", ["operator"]))
 
     // A take-over changes the drafter alone.
-    drafted = ann.client.post("/batches", paying("100.00"))
+    drafted = ann.client.post("/batches", paying("100.00", "INV-1"))
     a = drafted.text_at("reference")
     expect drafted.text_at("drafter") == ann.id
     expect refusal(di.revise(a, "90.00")) == "403 not_the_drafter"
@@ -49,7 +43,7 @@ test "a draft passes from clerk to clerk, and goes on to the bank" {
     expect taken.int_at("revision") == 1 and taken.json_at("total") == "100.00"
     expect taken.json_at("drafted") == drafted.json_at("drafted")
     expect taken.body.replace(di.id, ann.id) == drafted.body
-    invoice = cy.client.get("/invoices?account={x}&invoice=INV-1")
+    invoice = cy.client.get("/invoices?account={usual_account}&invoice=INV-1")
     expect invoice.json_at("pending") == "100.00" and invoice.int_at("payments.size") == 1
 
     // Only the new drafter revises it, even after a restart.
@@ -92,7 +86,7 @@ test "a draft passes from clerk to clerk, and goes on to the bank" {
     expect cy.look_at(a).text_at("drafter") == ann.id
 
     // So does one that's canceled.
-    b = ann.draft(paying("5.00").replace(`"invoice":"INV-1",`, ""))
+    b = ann.draft(paying("5.00"))
     expect flo.take_over(b).status() == 200 and send_cancel(cy.client, b).status() == 200
     expect refusal(ann.take_over(b)) == "409 wrong_status"
     expect cy.look_at(b).text_at("drafter") == flo.id
@@ -119,7 +113,7 @@ test "nobody approves a draft that they have had, even once a colleague has take
   with_server(() => {
     both: [Text] = ["clerk", "approver"]
     (ann, di, flo) = (Person("ann", both), Person("di", both), Person("flo", both))
-    reference = ann.draft(paying("100.00"))
+    reference = ann.draft(paying("100.00", "INV-1"))
     expect di.take_over(reference).status() == 200
     expect di.revise(reference, "9000.00").status() == 200
     expect flo.take_over(reference).status() == 200
@@ -135,7 +129,7 @@ test "nobody approves a draft that they have had, even once a colleague has take
 test "a repeated request doesn't take a draft back" {
   with_server(() => {
     (ann, di) = (Person("ann"), Person("di"))
-    reference = ann.draft(paying("100.00"))
+    reference = ann.draft(paying("100.00", "INV-1"))
     keyed = di.client.with_header("idempotency-key", "mine")
     first = send_take_over(keyed, reference)
     expect ann.take_over(reference).status() == 200
@@ -146,7 +140,7 @@ test "a repeated request doesn't take a draft back" {
 
 test "of clerks who take over a draft at once, just one can revise it" {
   with_server(() => {
-    reference = Person("ann").draft(paying("100.00"))
+    reference = Person("ann").draft(paying("100.00", "INV-1"))
     clerks = ["di", "flo", "gus"].map(name => Person(name))
     replies = simulate(only: [], () => tasks.map(clerks, 3, clerk => clerk.take_over(reference)))
     expect replies.map(reply => reply.text_at("drafter")) == clerks.map(clerk => clerk.id)
@@ -163,7 +157,7 @@ test "of clerks who take over a draft at once, just one can revise it" {
 test "a revision that races a take-over is saved before it, or not at all" {
   with_server(() => {
     (ann, di) = (Person("ann"), Person("di"))
-    reference = ann.draft(paying("100.00"))
+    reference = ann.draft(paying("100.00", "INV-1"))
     (revised, taken) = simulate(
       only: [],
       () => tasks.all(() => ann.revise(reference, "90.00"), () => di.take_over(reference)),
@@ -181,7 +175,7 @@ test "a revision that races a take-over is saved before it, or not at all" {
 test "someone who takes over and approves at once does only one of them" {
   with_server(() => {
     (ann, di) = (Person("ann"), Person("di", ["clerk", "approver"]))
-    reference = ann.draft(paying("100.00"))
+    reference = ann.draft(paying("100.00", "INV-1"))
     (taken, approved) = simulate(
       only: [],
       () => tasks.all(() => di.take_over(reference), () => send_approval(di.client, reference)),

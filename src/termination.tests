@@ -6,6 +6,7 @@ import net
 import system { FakeDisk, FakeEnv }
 import tasks
 import server/fakes { FakeSignal }
+import /test/drafts { large_batch, pay }
 import ./main
 
 const bank_port: net.Port = 9000
@@ -48,9 +49,7 @@ fn hire(name: Str, duty: Text) -> Text {
 // Seals a batch that is too large for the network's buffers, and returns its reference.
 fn seal_large_batch() -> Text {
   (ann, bo) = (hire("ann", "clerk"), hire("bo", "approver"))
-  payments = List.filled<Text>(2000, `{"payee":"Acme","account":"GB1","amount":1}`).join(",")
-  reference =
-    call("POST /batches", ann, `{"title":"Big","payments":[` + payments + "]}", "reference")
+  reference = call("POST /batches", ann, large_batch(2000, pay("1", to: "GB1")), "reference")
   _ = call("POST /batches/{reference}/approve", bo, `{"revision":1}`, "status")
   call("POST /batches/{reference}/seal", ann, "", "reference")
 }

@@ -3,21 +3,15 @@ import exec
 import json
 import web
 import /src/contents { max_payments }
+import ./drafts { batch_of, pay, usual_account }
 import ./service { bank_port, check, field, hire, log_in, service_url, start, url_at }
 
-const account = "GB29NWBK60161331926819"
-
 // Each payment is 1.00 toward the invoice that `number` gives for its position.
-fn batch_of(total: Str, number: fn(Int) -> Text) -> Text {
-  payments = List.filled_by(max_payments, at => {
-    "\{\"payee\":\"Acme\",\"account\":\"{account}\",\"amount\":1.00,"
-      + "\"invoice\":\"{number(at)}\",\"invoice_total\":{total}\}"
-  })
-
-  "\{\"title\":\"May\",\"payments\":[{payments.join(",")}]\}"
+fn toward_invoices(total: Str, number: fn(Int) -> Text) -> Text {
+  batch_of(List.filled_by(max_payments, at => pay("1.00", number(at), of: total)))
 }
 
-fn paid_in_full(name: Str) -> Text { batch_of("1.00", at => "{name}x{at}") }
+fn paid_in_full(name: Str) -> Text { toward_invoices("1.00", at => "{name}x{at}") }
 
 // Makes a call, which has to get this status in under two seconds.
 fn call(client: web.Client, method: Literal, path: Url, body: Text?, status: Int) -> web.Response {
@@ -50,19 +44,19 @@ fn try_full_payments(clerk: web.Client, colleague: web.Client) {
   _ = call(clerk, "PUT", "/batches/{again}", paid_in_full("J"), 200)
 
   // This one clashes with each of the twenty batches.
-  _ = call(clerk, "PUT", "/batches/{again}", batch_of("1.00", at => "{at % 20}x{at}"), 409)
+  _ = call(clerk, "PUT", "/batches/{again}", toward_invoices("1.00", at => "{at % 20}x{at}"), 409)
   _ = call(colleague, "POST", "/batches/{again}/take-over", none, 200)
 }
 
 fn try_part_payments(clerk: web.Client) {
-  parts = batch_of("20.00", at => "Px{at}")
+  parts = toward_invoices("20.00", at => "Px{at}")
   for _ in 0..20 { _ = draft(clerk, parts) }
   _ = call(clerk, "POST", "/batches", parts, 409)
 
-  all_for_one = batch_of("100000.00", _ => "Q")
+  all_for_one = toward_invoices("100000.00", _ => "Q")
   for _ in 0..10 { _ = draft(clerk, all_for_one) }
   _ = call(clerk, "POST", "/batches", all_for_one, 409)
-  found = clerk.get("/invoices?account={account}&invoice=q").json()
+  found = clerk.get("/invoices?account={usual_account}&invoice=q").json()
   check(found.at("payments").items().count() == 10 * max_payments, "a lookup has every payment")
 }
 

@@ -3,16 +3,15 @@
 import exec
 import io
 import web
+import ./drafts { paying, usual_account }
 import ./service { bank_port, check, field, hire, log_in, service_url, start, url_at }
 
 const saved_files = embed "data_before_take_over/"
 const anns_id = "m06647eb00b2bf8f9f2ead137abe4800d"
 const reference = "06647eb00c9b282b6712198049072721"
-const account = "GB29NWBK60161331926819"
 
 fn revise(clerk: web.Client, amount: Literal) -> web.Response {
-  body: Text = "\{\"title\":\"May\",\"payments\":[\{\"payee\":\"Acme\",\"invoice\":\"INV-1\","
-    + "\"account\":\"{account}\",\"amount\":{amount}\}]\}"
+  body = paying(amount, "INV-1")
   clerk.request("/batches/{reference}", web.Request { method: "PUT", body: :json(body) })
 }
 
@@ -31,7 +30,7 @@ fn main() {
   check(field(taken, "drafter") != anns_id, "another clerk takes it over")
   check(taken.json().at("drafted").at("by").text() == anns_id, "it shows who started it")
   check(revise(flo, "95.00").json().at("revision").int() == 3, "the new drafter revises it")
-  invoice = flo.get("/invoices?account={account}&invoice=INV-1").json()
+  invoice = flo.get("/invoices?account={usual_account}&invoice=INV-1").json()
   check(invoice.at("pending").json() == "95.00", "it counts once toward its invoice")
   check(exec.stop(running, :term, 20s) is :exited(0), "it stops cleanly")
 }

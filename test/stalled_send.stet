@@ -3,18 +3,16 @@
 import exec
 import net
 import tasks
+import ./drafts { large_batch, pay }
 import ./service { bank_port, check, field, hire, log_in, service_url, start, url_at }
 
 // 270 KB, which is twice what Linux takes in for an unread socket. The sender's holds the rest.
-fn large_batch() -> Text {
-  payment = `{"payee":"Acme","account":"GB1","amount":1,"memo":"` + "m".repeat(50) + `"}`
-  `{"title":"Big","payments":[` + List.filled(2500, payment).join(",") + "]}"
-}
+fn batch() -> Text { large_batch(2500, pay("1", to: "GB1", memo: "m".repeat(50))) }
 
 fn seal_batch(url: Url) {
   admin = log_in(url, "boss")
   (clerk, approver) = (hire(url, admin, "ann", "clerk"), hire(url, admin, "bo", "approver"))
-  reference = field(clerk.post("/batches", :json(large_batch())), "reference")
+  reference = field(clerk.post("/batches", :json(batch())), "reference")
   _ = approver.post("/batches/{reference}/approve", :json(`{"revision":1}`))
   _ = clerk.post("/batches/{reference}/seal", :empty)
 }
