@@ -3,12 +3,9 @@ import client
 import fake_net
 import tasks
 import server/fakes
+import /test/raw_http { response }
 
 with fake_net, Http = client.new_pool()
-
-fn response(status: Int, body: Str) -> Text {
-  "HTTP/1.1 {status} X\r\nconnection: close\r\ncontent-length: {body.size}\r\n\r\n{body}"
-}
 
 const receipt = `{"reference":"r1","total":12.50}`
 

@@ -1,9 +1,9 @@
 // Banks that are slow, but keep within BANK_SETTLE_TIME. A scene's own bank only ever sees whole
 // requests, so some of these play one at the level of bytes.
-import json
 import net
 import server/scenarios { Peers, becomes_true, set_peer, wait }
 import /test/drafts { large_batch, pay }
+import /test/raw_http { acceptance, denial }
 import ./office {
   Team, for_invoice, hire_team, send_cancel, with_server, with_settings, with_settle_time,
 }
@@ -71,16 +71,6 @@ fn read_request(call: net.Conn, method: Str, time_per_byte: Duration = 0s) {
   expect received.starts_with(method)
 }
 
-fn response(status: Int, body: Str) -> Text {
-  "HTTP/1.1 {status} X\r\nconnection: close\r\ncontent-length: {body.size}\r\n\r\n{body}"
-}
-
-const denial = response(404, `{"error":"unknown_reference"}`)
-
-fn receipt(reference: Str, total: Int) -> Text {
-  response(201, json.object().put("reference", reference).put("total", total).finish())
-}
-
 test "10,000 payments get to a bank that reads 125,000 bytes a second" {
   set_time_limit(5m)
   as_the_bank(1m, listener => {
@@ -92,7 +82,7 @@ test "10,000 payments get to a bank that reads 125,000 bytes a second" {
 
     send = next_call(listener)
     read_request(send, "POST", 8us)
-    _ = Net.write(send, receipt(reference, 10_000))
+    _ = Net.write(send, acceptance(reference, 10_000))
     wait(1s)
     expect was_sent_once(team, reference)
   })
@@ -143,7 +133,7 @@ test "no call is cut off within BANK_SETTLE_TIME, wherever the bank goes silent"
     batch = large_batch(600, long_payment)  // This is too large for the network's buffers.
     reference = team.sealed(batch)
     answer(listener, "GET", denial, silence)
-    answer(listener, "POST", receipt(reference, 600), silence)
+    answer(listener, "POST", acceptance(reference, 600), silence)
     wait(1s)
     expect was_sent_once(team, reference)
   })

@@ -7,6 +7,7 @@ import system { FakeDisk, FakeEnv }
 import tasks
 import server/fakes { FakeSignal }
 import /test/drafts { large_batch, pay }
+import /test/raw_http { acceptance, denial, message }
 import ./main
 
 const bank_port: net.Port = 9000
@@ -21,14 +22,9 @@ const variables: List<(Text, Text)> = [
 with fake_net, Fs, Disk, FileInfo, FileControl = FakeDisk.new()
 with Env = FakeEnv { vars: Map.of_pairs(variables) }
 
-fn message(head: Str, body: Str) -> Text {
-  "{head}\r\nconnection: close\r\ncontent-type: application/json\r\n"
-    + "content-length: {body.size}\r\n\r\n{body}"
-}
-
 // Calls the service, and returns one field of its response.
 fn call(route: Str, token: Str, body: Str, field: Str) -> Text {
-  head = "{route} HTTP/1.1\r\nhost: localhost"
+  head = "{route} HTTP/1.1\r\nhost: localhost\r\ncontent-type: application/json"
   signed = if token.is_empty() { head } else { "{head}\r\nauthorization: Bearer {token}" }
   (response, _) = fakes.send_request(8080, message(signed, body), false, 0)
   json.parse(response.cut_text("\r\n\r\n").1 else "").at(field).text() catch _ {
@@ -54,9 +50,7 @@ fn seal_large_batch() -> Text {
   call("POST /batches/{reference}/seal", ann, "", "reference")
 }
 
-fn deny_having_it() -> Text {
-  fakes.serve_once(bank_port, message("HTTP/1.1 404 Not Found", `{"error":"unknown_reference"}`))
-}
+fn deny_having_it() -> Text { fakes.serve_once(bank_port, denial) }
 
 // Reads the start of one request, and then nothing more until the service has gone.
 fn stall_after_first_bytes() -> Text {
@@ -88,13 +82,12 @@ test "a batch that SIGTERM cut off is asked about, and then sent whole" {
   expect fragment.starts_with("POST /batches ") and not fragment.ends_with("]}")
 
   fakes.reset_process()
-  receipt = json.object().put("reference", reference).put("total", 2000).finish()
   (requests, _, status) = with Signal = FakeSignal { at_ms: 120_000 } {
     tasks.all(
       () => [
         deny_having_it(),
         deny_having_it(),
-        fakes.serve_once(bank_port, message("HTTP/1.1 201 Created", receipt)),
+        fakes.serve_once(bank_port, acceptance(reference, 2000)),
       ],
       () => main.main(),
       () => {

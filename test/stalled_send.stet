@@ -4,6 +4,7 @@ import exec
 import net
 import tasks
 import ./drafts { large_batch, pay }
+import ./raw_http { denial }
 import ./service { bank_port, check, field, hire, log_in, service_url, start, url_at }
 
 // 270 KB, which is twice what Linux takes in for an unread socket. The sender's holds the rest.
@@ -26,19 +27,13 @@ fn next_call(listener: net.Conn, method: Str) -> net.Conn {
   connection
 }
 
-fn deny_having_it(connection: net.Conn) {
-  body = `{"error":"unknown_reference"}`
-  head = "HTTP/1.1 404 Not Found\r\nconnection: close\r\ncontent-length: {body.size}"
-  _ = Net.write(connection, "{head}\r\n\r\n{body}")
-}
-
 fn main() {
   port = bank_port()
   :ok(listener) = Net.listen("127.0.0.1", port) else panic("the bank's port is in use")
   running = start(url_at(port))
   seal_batch(service_url())
   question = next_call(listener, "GET")
-  deny_having_it(question)
+  _ = Net.write(question, denial)
 
   send = next_call(listener, "POST")
   _ = tasks.sleep(2s)  // so that the service has written all of it
