@@ -258,7 +258,8 @@ Only tested:
 - That the routes save the payments that they're sent, accept what they should, and give the right
   refusals. src/lifecycle.tests compares them with a plain model, over generated steps and stops.
 - That a draft which was taken over keeps its place in lists, that `drafter` is shown, and that data
-  from before take-overs opens with each batch's starter as its drafter (test/old_data.stet).
+  from before take-overs opens with each batch's starter as its drafter
+  (test/old_draft_before_take_over.stet).
 - Signing in, keys, setting a lost password, who may retry a batch that isn't stuck, and which texts
   a draft or a reason may have.
 - That everyone who can sign in is listed, and that only a later admin dismisses an admin.

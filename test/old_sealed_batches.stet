@@ -1,9 +1,8 @@
 // Opens data that was saved by the last release in which only a refusal let a sealed batch be
 // canceled. It has two that were never sent. The zeros that pad those files were trimmed.
 import exec
-import io
 import web
-import ./service { bank_port, check, log_in, service_url, start, url_at }
+import ./service { bank_port, check, log_in, service_url, start, unpack_data, url_at }
 
 const saved_files = embed "data_with_sealed_batches/"
 const sealed_in_outage = "06648175bd9730fd10f9948f732f7bd5"
@@ -15,8 +14,7 @@ fn cancel(operator: web.Client, reference: Str) -> u16? {
 }
 
 fn main() {
-  io.make_folders("data")
-  for (name, bytes) in saved_files { io.save("data/{name}", bytes) }
+  unpack_data(saved_files)
   running = start(url_at(bank_port()))  // The bank is down.
   cy = log_in(service_url(), "cy")
 

@@ -1,5 +1,6 @@
 // What the scripts share: starting the built service, and calling it.
 import exec
+import io
 import json
 import net
 import settings
@@ -10,6 +11,12 @@ pub const password = "a long password"
 
 pub fn check(holds: Bool, what: Literal) {
   if not holds { panic("this isn't so: {what}") }
+}
+
+// Puts these files where the service will look for its data.
+pub fn unpack_data(files: [(Str, [u8])]) {
+  io.make_folders("data")
+  for (name, bytes) in files { io.save("data/{name}", bytes) }
 }
 
 // Starts the service, and waits until it says that it's ready.

@@ -1,10 +1,9 @@
 // Opens data that was saved by the last release without take-overs. In it, the admin added ann, who
 // drafted one payment. The zeros that pad those files were trimmed.
 import exec
-import io
 import web
 import ./drafts { paying, usual_account }
-import ./service { bank_port, check, field, hire, log_in, service_url, start, url_at }
+import ./service { bank_port, check, field, hire, log_in, service_url, start, unpack_data, url_at }
 
 const saved_files = embed "data_before_take_over/"
 const anns_id = "m06647eb00b2bf8f9f2ead137abe4800d"
@@ -16,8 +15,7 @@ fn revise(clerk: web.Client, amount: Literal) -> web.Response {
 }
 
 fn main() {
-  io.make_folders("data")
-  for (name, bytes) in saved_files { io.save("data/{name}", bytes) }
+  unpack_data(saved_files)
   url = service_url()
   running = start(url_at(bank_port()))  // Nothing is sealed, so no bank has to listen there.
 
