@@ -1,8 +1,9 @@
 // Stopping a batch for good.
 import tasks
 import server/scenarios {
-  PeerResponse, Peers, becomes_true, checkpoint, set_disk_fault, set_peer, wait,
+  PeerResponse, Peers, Reply, becomes_true, checkpoint, set_disk_fault, set_peer, wait,
 }
+import /test/drafts { paying }
 import ./office {
   Stop, Team, bank_caller, for_invoice, hire, hire_team, march, refusal, restart_after,
   send_approval, send_cancel, send_receipt, send_retry, send_seal, with_settle_time,
@@ -159,6 +160,41 @@ test "a batch that has been sent can't be canceled while the bank doesn't say wh
     expect send_retry(team.cy, reference).status() == 202
     expect becomes_true(25s, () => team.status_of(reference) == "transmitted")
     expect Peers.received == 2
+  })
+}
+
+// Seals a batch, and returns it as it's shown once the bank has answered its send with this status.
+fn answered_with(status: Int, team: Team) -> Reply {
+  Peers.set_error_status(status)
+  reference = team.sealed(paying("100.00"))
+  expect becomes_true(1s, () => team.look_at(reference).contains("problem"))
+  shown = team.look_at(reference)
+  expect shown.text_at("status") == "sealed" and shown.int_at("transmission.sends") == 1
+  shown
+}
+
+test "a 400 or a 413 from the bank is a refusal, so the batch can be canceled" {
+  with_settle_time(1s, () => {
+    team = hire_team()
+    shown = answered_with(each(400, 413), team)
+    expect shown.text_at("transmission.problem") == "refused"
+    expect send_cancel(team.cy, shown.text_at("reference")).status() == 200
+  })
+}
+
+test "a 403 or a 409 from the bank is no refusal, so the batch is sent again and not canceled" {
+  (status, problem) = each((403, "not_authorized"), (409, "unclear_answer"))
+  with_settle_time(1s, () => {
+    team = hire_team()
+    shown = answered_with(status, team)
+    reference = shown.text_at("reference")
+    expect shown.text_at("transmission.problem") == problem
+    expect refusal(send_cancel(team.cy, reference)) == "409 may_be_at_bank"
+
+    Peers.set_error_status(none)
+    expect becomes_true(1m, () => team.status_of(reference) == "transmitted")
+    wait(1h)
+    expect Peers.accepted.keys() == [reference] and Peers.received == 2
   })
 }
 

@@ -1,5 +1,5 @@
 import server/scenarios
-import ./office { add_person, admin, bank_caller, hire, key_for, march, with_server }
+import ./office { add_person, admin, bank_caller, hire, key_for, march, refusal, with_server }
 
 with scenarios
 
@@ -46,5 +46,19 @@ test "only an admin manages the bank's keys, and those can't draft" {
     expect ann.delete("/bank-keys/{id}").status() == 403
     expect admin().delete("/bank-keys/{id}").status() == 204
     expect admin().get("/bank-keys").int_at("keys.size") == 0
+  })
+}
+
+test "a repeat doesn't make a second key" {
+  with_server(() => {
+    for (client, path, wanted) in [
+      (hire("ann", ["clerk"]), "/keys", `{"label":"x","password":"ann password"}`),
+      (admin(), "/bank-keys", `{"label":"x","password":"boss password"}`),
+    ] {
+      repeating = client.with_header("idempotency-key", "new{path}")
+      expect repeating.post(path, wanted).status() == 201
+      expect refusal(repeating.post(path, wanted)) == "409 already_done"
+      expect client.get(path).int_at("keys.size") == 1
+    }
   })
 }

@@ -12,7 +12,7 @@ pub fn with_settle_time(time: Duration, scene: fn()) {
   with_settings(["BANK_SETTLE_TIME={time}"], scene)
 }
 
-pub fn with_settings(more: [Str], scene: fn()) {
+pub fn with_settings(more: [Str], autostart: Bool = true, scene: fn()) {
   usual: [Str] = [
     "ADMIN_NAME=boss",
     "ADMIN_PASSWORD=boss password",
@@ -20,7 +20,7 @@ pub fn with_settings(more: [Str], scene: fn()) {
     "BANK_TOKEN=token-for-the-bank",
   ]
 
-  scenarios.run(main.main, settings: usual + more, scene)
+  scenarios.run(main.main, autostart, settings: usual + more, scene)
 }
 
 pub type Stop = sigterm | kill | power_loss

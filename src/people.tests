@@ -1,8 +1,10 @@
 import tasks
 import server/scenarios { Peers, anonymous, as_user, wait }
+import /test/drafts { paying }
 import ./office {
-  add_person, admin, bank_caller, hire, hire_team, key_for, log_in, march, restart_with_admin,
-  send_login, send_login_with, send_password, send_receipt, with_server,
+  add_person, admin, bank_caller, hire, hire_team, key_for, log_in, march, refusal,
+  restart_with_admin, send_approval, send_login, send_login_with, send_password, send_receipt,
+  send_seal, with_server, with_settle_time,
 }
 import ./test_bank { TestBank }
 
@@ -52,6 +54,44 @@ test "someone who is dismissed is shut out" {
     expect ann.post("/batches", march).status() == 401
     expect anonymous().post("/login", "name=ann&password=ann+password", :form).status() == 403
     expect admin().get("/people").json_at("people.1.is_dismissed") == "true"
+  })
+}
+
+test "an approval outlasts its approver's dismissal" {
+  with_settle_time(1s, () => {
+    (ann, bos_id) = (hire("ann", ["clerk"]), add_person("bo", ["approver"]))
+    reference = ann.post("/batches", paying("100.00")).text_at("reference")
+    expect send_approval(log_in("bo"), reference).status() == 200
+    expect admin().delete("/people/{bos_id}").status() == 204
+
+    sealed = send_seal(ann, reference)
+    expect sealed.status() == 200 and sealed.text_at("approved.by") == bos_id
+    wait(1s)
+    shown = ann.get("/batches/{reference}")
+    expect shown.text_at("status") == "transmitted" and shown.int_at("transmission.sends") == 1
+  })
+}
+
+test "logging out ends that session alone" {
+  with_server(() => {
+    (first, second, key) = (hire("ann", ["clerk"]), log_in("ann"), key_for("ann"))
+    expect first.post("/logout", "").status() == 204
+    expect [first, second, key].map(client => client.get("/batches").status()) == [401, 200, 200]
+  })
+}
+
+test "a repeat doesn't add a person or set a password again" {
+  with_server(() => {
+    hiring = admin().with_header("idempotency-key", "hire-ed")
+    ed = `{"name":"ed","password":"ed password","duties":["clerk"]}`
+    expect hiring.post("/people", ed).status() == 201
+    expect refusal(hiring.post("/people", ed)) == "409 already_done"
+    expect admin().get("/people").body.count(`"name":"ed"`) == 1
+
+    bos_id = add_person("bo", ["approver"])
+    setting = admin().with_header("idempotency-key", "reset-bo")
+    expect send_password(setting, bos_id).status() == 204
+    expect refusal(send_password(setting, bos_id)) == "409 already_done"
   })
 }
 

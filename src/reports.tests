@@ -1,6 +1,6 @@
 import server/scenarios { Reply, anonymous, kill, start }
 import ./contents { Amount }
-import ./office { bank_caller, hire_team, march, send_approval, with_server }
+import ./office { bank_caller, hire_team, march, refusal, send_approval, send_seal, with_server }
 
 with scenarios
 
@@ -54,6 +54,25 @@ test "a mistyped list is refused, but a real `next` outlasts a restart and its b
   })
 }
 
+test "a page has 50 batches, unless `limit` asks for 1 to 200" {
+  with_server(() => {
+    team = hire_team()
+    all = List.filled_by(51, _ => team.drafted())
+    page = team.ann.get("/batches")
+    expect references(page) == all[..50] and page.text_at("next") == all[49]
+    last_page = team.ann.get("/batches?from={page.text_at("next")}")
+    expect references(last_page) == all[50..] and last_page.json_at("next") == "null"
+    for limit in [51, 200] {
+      whole = team.ann.get("/batches?limit={limit}")
+      expect references(whole) == all and whole.json_at("next") == "null"
+    }
+
+    for limit in [0, 201] {
+      expect is_refused_for(team.ann.get("/batches?limit={limit}"), "limit")
+    }
+  })
+}
+
 type Letter = u8 where 'a' <= it <= 'z'
 type Slip = drops | cuts_short | adds(Letter) | changes_to(Letter)
 
@@ -94,6 +113,17 @@ test "a batch is shown with its payments" {
     expect batch.json_at("payments.0")
       == `{"payee":"Acme Ltd","account":"GB29NWBK60161331926819","amount":1200.50,"memo":"Invoice 7"}`
     expect team.bo.get("/batches/nothing").status() == 404
+  })
+}
+
+test "an unknown batch is `not_found` to a read, and `unknown_reference` to a step" {
+  with_server(() => {
+    team = hire_team()
+    for path in ["/batches/nothing", "/batches/nothing/payments.csv"] {
+      expect refusal(team.ann.get(path)) == "404 not_found"
+    }
+
+    expect refusal(send_seal(team.ann, "nothing")) == "404 unknown_reference"
   })
 }
 

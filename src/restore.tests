@@ -1,11 +1,13 @@
 // Starting on a backup, which knows nothing of the sends that came after it.
 import io
 import server/scenarios {
-  Peers, becomes_true, checkpoint, kill, move_clock, send_sigterm, set_peer, start, wait,
+  Peers, TestClient, becomes_true, checkpoint, kill, move_clock, send_sigterm, set_peer, start,
+  wait,
 }
+import /test/drafts { paying }
 import ./office {
-  Stop, Team, hire_team, restart_after, send_approval, send_cancel, send_retry, send_seal,
-  with_server, with_settle_time,
+  Stop, Team, admin, bank_caller, hire_team, restart_after, send_approval, send_cancel, send_login,
+  send_receipt, send_retry, send_seal, with_server, with_settle_time,
 }
 import ./test_bank { TestBank }
 
@@ -170,5 +172,34 @@ test "an operator is told if the bank turns out to have a batch that was cancele
     wait(10s)
     expect since.was_logged("{reference} needs an operator")
     expect team.status_of(reference) == "canceled"
+  })
+}
+
+fn shut_out_bo_and_the_bank() {
+  boss = admin()
+  expect boss.delete("/people/{send_login("bo").text_at("id")}").status() == 204
+  expect boss.delete("/bank-keys/{boss.get("/bank-keys").text_at("keys.0.id")}").status() == 204
+}
+
+// Returns the statuses of Bo's login and the bank's acknowledgment.
+fn try_bo_and_the_bank(bank: TestClient, reference: Str) -> (Int, Int) {
+  (send_login("bo").status(), send_receipt(bank, reference, "100.00").status())
+}
+
+test "a restore brings back a dismissed person and a revoked key, until the admin redoes both" {
+  with_settle_time(1s, () => {
+    (team, bank) = (hire_team(), bank_caller())
+    reference = team.sealed(paying("100.00"))
+    expect becomes_true(1s, () => team.status_of(reference) == "transmitted")
+    backup = back_up()
+    start([])
+    shut_out_bo_and_the_bank()
+    expect try_bo_and_the_bank(bank, reference) == (403, 401)
+
+    send_sigterm()
+    start_on(backup)
+    expect try_bo_and_the_bank(bank, reference) == (200, 200)
+    shut_out_bo_and_the_bank()
+    expect try_bo_and_the_bank(bank, reference) == (403, 401)
   })
 }

@@ -14,6 +14,8 @@ pub type Habit = prompt | slow_to_reply | slow_to_file | loses | is_busy | refus
 
 pub shared data TestBank {
   habit: Habit = :prompt,
+  // If this is set, it answers each send with this status and keeps nothing, whatever its habit.
+  error_status: Int? = none,
   received: Int = 0,
   accepted: Map<Text, Order> = Map(),
   accepted_at: Map<Text, MonotonicTime> = Map(),
@@ -28,6 +30,8 @@ pub shared data TestBank {
 }
 
 pub fn TestBank.set_habit(edit self, habit: Habit) { @habit = habit }
+
+pub fn TestBank.set_error_status(edit self, status: Int?) { @error_status = status }
 
 pub fn TestBank.set_lag(edit self, lag: Duration) { @lag = lag }
 
@@ -49,6 +53,7 @@ fn TestBank.receive(edit self, order: Order) -> FakeResponse {
   expect not @accepted.has(order.reference)  // The bank never accepts a batch twice.
   expect order.total == order.payments.sum(payment => payment.amount)
   @received += 1
+  if @error_status is some(status) { return FakeResponse { status } }
   if @habit is :loses { return hang_up }
   if @habit is :is_busy { return FakeResponse { status: 503 } }
   if @habit is :refuses { return FakeResponse { status: 422 } }
