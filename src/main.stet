@@ -19,7 +19,7 @@ import ./bank
 import ./bank_line { BankLine }
 import ./batch
 import ./batch_routes
-import ./hold { Hold }
+import ./hold { HoldPolicy }
 import ./keys
 import ./people
 import ./reports
@@ -59,12 +59,7 @@ claim before api_keys.create(rights: rights) {
   rights is :member or (rights is :team(team) and team == access.bank_team)
 }
 
-fn add_routes(
-  edit router: http.Router<Text>,
-  upstream: bank.Bank,
-  settle_time: Duration,
-  hold: Hold,
-) {
+fn add_routes(edit router: http.Router<Text>, sender: transmit.Sender) {
   accounts.add_routes(edit router)
   people.add_routes(edit router)
   keys.add_routes(edit router)
@@ -79,7 +74,7 @@ fn add_routes(
   })
 
   router.background(() => {
-    with Net = BankLine {}, Http = client.new_pool() { transmit.run(upstream, settle_time, hold) }
+    with Net = BankLine {}, Http = client.new_pool() { transmit.run(sender) }
   })
 
   router.background(() => transmit.follow_up_retries())
@@ -115,7 +110,7 @@ pub fn main() {
   http_config.validate(host)
   with saved_state.Store = database.open() {
     people.add_admin_from_settings()
-    hold = Hold.begin(database.state(), settle_time)
+    sender = transmit.Sender { bank: upstream, policy: HoldPolicy(database.state(), settle_time) }
     cores.each(config.core_count(port), _ => {
       http.serve(
         host,
@@ -123,7 +118,7 @@ pub fn main() {
         http_config,
         sign_in,
         http.coded_errors,
-        router => add_routes(edit router, upstream, settle_time, hold),
+        router => add_routes(edit router, sender),
         store: database.upkeep(),
       )
     })

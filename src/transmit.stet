@@ -1,8 +1,8 @@
 // Takes each sealed batch to the bank, and never so that the bank could accept it twice.
 //
 // A sealed batch has one job in the queue, which outlasts any stop and is tried until it's done.
-// Every try starts from the top, and relies only on what is on disk, what the bank says, and the
-// hold that began when the service started.
+// Every try starts from the top, and relies only on what is on disk, what the bank says, and when
+// the service started.
 import error
 import semaphore
 import tasks
@@ -12,7 +12,7 @@ import server/saved_state { Tx }
 import ./bank { Acceptance, Bank, Problem }
 import ./batch { Batch, Status }
 import ./contents { Contents, Money }
-import ./hold { Hold }
+import ./hold { Hold, HoldPolicy }
 import ./state { database, State }
 
 // Each job's value, and its owner, is a batch's reference.
@@ -49,7 +49,7 @@ pub fn follow_up_retries() {
 }
 
 fn follow_up(edit state: State, edit tx: Tx, reference: Str) {
-  if error.found(state.batches.get(reference)).needs_a_job() {
+  if state.batch(reference).needs_a_job() {
     hasten(edit state, edit tx, reference)
   } else {
     state.retries.remove(reference)
@@ -63,11 +63,13 @@ const max_waiting = 200
 // long. While it waits out the settle time it has neither a turn nor the payments.
 shared port Turns = semaphore.Semaphore
 
-// Transmits batches until the server stops. `settle_time` is the longest that the bank may take to
-// act on a request, once the service has stopped sending it.
-pub fn run(bank: Bank, settle_time: Duration, hold: Hold) {
+// What every try needs, which is fixed when the service starts.
+pub data Sender { bank: Bank, policy: HoldPolicy }
+
+// Transmits batches until the server stops.
+pub fn run(sender: Sender) {
   claim before jobs.Queue.run(options: options) { options.give_up is :not_ever }
-  claim before deliver(_, time, given, _) { time == settle_time and given == hold }
+  claim before deliver(given, _) { given.policy == sender.policy }
 
   // Each call to the bank has a time limit. One on the try would count its time in line too, and
   // behind a long line, no resend would ever finish.
@@ -80,13 +82,7 @@ pub fn run(bank: Bank, settle_time: Duration, hold: Hold) {
   // The pace isn't :one_peer, which may run fewer tries while some fail, and would count those that
   // are only waiting.
   with Turns = semaphore.Semaphore.new(max_calls_at_once) {
-    Queue {}.run(
-      database,
-      :exact,
-      job => try_once(bank, settle_time, hold, job.value),
-      finish,
-      options,
-    )
+    Queue {}.run(database, :exact, job => try_once(sender, job.value), finish, options)
   }
 }
 
@@ -95,23 +91,25 @@ type Outcome = accepted(Acceptance) | overtaken | stuck(LastingProblem)
 type LastingProblem = Problem where it.needs_a_person
 
 // This fails, and so is tried again, at any problem that doesn't need a person.
-fn try_once(bank: Bank, settle_time: Duration, hold: Hold, reference: Str) -> Outcome {
+fn try_once(sender: Sender, reference: Str) -> Outcome {
   claim deliver.calls.size <= 1
   claim if succeeds {
     (result is :stuck(problem) and problem.needs_a_person)
-      or any deliver(_, _, _, tried) returned outcome { tried == reference and outcome == result }
+      or any deliver(_, tried) returned outcome { tried == reference and outcome == result }
   }
 
   claim if succeeds and result is :stuck(:refused) { deliver failed Problem.refused }
 
-  deliver(bank, settle_time, hold, reference) catch Problem(problem) {
+  deliver(sender, reference) catch Problem(problem) {
     if problem.needs_a_person { return :stuck(problem) }
     note_problem(reference, problem)
     fail error.other("batch {reference} wasn't transmitted: {problem}")
   }
 }
 
-fn deliver(bank: Bank, settle_time: Duration, hold: Hold, reference: Str) -> Outcome {
+// Sends the batch, but only once the bank has denied having it at a time when no earlier send could
+// still arrive. This is what stops a second payment.
+fn deliver(sender: Sender, reference: Str) -> Outcome {
   // It's done only if it was canceled, or the bank has said that it has it, in this try or before.
   claim if succeeds {
     match result {
@@ -143,44 +141,33 @@ fn deliver(bank: Bank, settle_time: Duration, hold: Hold, reference: Str) -> Out
       and any count_send(_, _) returned saved { contents == saved }
   }
 
-  // If there was an earlier send, that word came after the bank had had time to act on it.
+  // The bank was asked after any hold had been waited out, and the hold went by the saved sends.
   claim before count_send(_, earlier_sends) {
     any begin(_) returned saved { earlier_sends == saved.sends }
   }
 
   claim before count_send(_, earlier_sends) {
-    if earlier_sends > 0 {
-      wait_for(settle_time) returned _
-        and after wait_for(_) returned _ { Bank.look_up(_, reference, _) returned none }
+    any HoldPolicy.hold_for(policy, held, sends) returned given {
+      (policy == sender.policy and held == reference and sends == earlier_sends)
+        and if given is some(needed) { Hold.wait_out(needed) returned _ }
     }
+      and after HoldPolicy.hold_for returned _ { Bank.look_up(_, reference, _) returned none }
+      and after Hold.wait_out returned _ { Bank.look_up(_, reference, _) returned none }
   }
 
-  // Otherwise the bank was asked after any hold on the batch had run out.
-  claim before count_send(_, earlier_sends) {
-    if earlier_sends == 0 {
-      any Hold.time_left(asked, held) returned left {
-        asked == hold and held == reference and (left == 0s or wait_for(left) returned _)
-      }
-        and after Hold.time_left(_, _) returned _ { Bank.look_up(_, reference, _) returned none }
-        and after wait_for(_) returned _ { Bank.look_up(_, reference, _) returned none }
-    }
-  }
-
+  bank = sender.bank
   batch = in_turn(() => begin(reference))
   if batch.status is not :sealed { return :overtaken }
 
-  // An answer may be as old as its question, so it won't do if the hold only ends meanwhile.
-  is_held = hold.time_left(reference) > 0s
-
-  // This asks before the first send too, since a backup may have been restored from before it.
-  if in_turn(() => bank.look_up(reference, batch.total)) is some(word) { return :accepted(word) }
-
-  // An earlier send may still be on its way, or in a queue at the bank. The wait starts afresh at
-  // each try, and isn't worked out from a saved time, because the date can jump.
-  if batch.sends > 0 or is_held {
-    wait_for(if batch.sends > 0 { settle_time } else { hold.time_left(reference) })
+  if sender.policy.hold_for(reference, batch.sends) is some(hold) {
+    // A denial means nothing yet, but there's no need to wait if the bank already has the batch.
     if in_turn(() => bank.look_up(reference, batch.total)) is some(word) { return :accepted(word) }
+    hold.wait_out()
   }
+
+  // Any earlier send has settled, so this answer is final. Even a batch with no sends is asked
+  // about, since the data may be a backup from before it was sent.
+  if in_turn(() => bank.look_up(reference, batch.total)) is some(word) { return :accepted(word) }
 
   in_turn(() => {
     contents = count_send(reference, batch.sends)
@@ -192,10 +179,6 @@ fn in_turn<R: Owned>(work: fn() -> R fails Problem | error.Error) -> R {
   semaphore.with_permit(Turns, () => work()) catch tasks.CancelReason(_) {
     fail error.other("the wait for a turn was cut short")
   }
-}
-
-fn wait_for(time: Duration) {
-  if tasks.sleep(time) is not :woke { fail error.other("the wait for the bank was cut short") }
 }
 
 // What a try knows of its batch until it sends it.
@@ -271,7 +254,7 @@ fn finish(edit state: State, edit tx: Tx, reference: Text, outcome: Outcome) {
   }
 
   // Failing keeps the job, so no slip in a try can leave a batch unsent and unnoticed.
-  if error.found(state.batches.get(reference)).needs_a_job() {
+  if state.batch(reference).needs_a_job() {
     fail error.other("batch {reference} still needs its job")
   }
 }
