@@ -42,7 +42,7 @@ fn record(edit state: State, receipt: Receipt, now: Moment) -> Batch {
     == ((old state).batches.row(receipt.reference) is some(named)
       and named.contents.total == receipt.total
       and named.status is not :canceled
-      and (named.sends() > 0 or named.status.step > Status.sealed.step))
+      and (named.sends() > 0 or named.status is :transmitted | :acknowledged))
   claim if succeeds {
     state.batches.row(receipt.reference)?.status == Status.acknowledged
   }

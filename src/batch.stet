@@ -4,16 +4,7 @@ import server/store
 import ./bank { Acceptance, Problem }
 import ./contents { Contents, Label, Money }
 
-// `step` is how far along the way to being paid a batch is. A canceled one has left that way.
-pub table Status | step: Int {
-  draft          | 1
-  approved       | 2
-  sealed         | 3
-  transmitted    | 4
-  acknowledged   | 5
-  canceled       | 0
-}
-
+pub type Status = draft | approved | sealed | transmitted | acknowledged | canceled
 pub Status is Json
 
 // Who took a step, and when. `by` is a member's id.
@@ -51,8 +42,8 @@ pub type Batch {
   claim if @approved is some(approval) { approval.by != @drafted.by }
   claim if @approved is some(approval) { not @taken_over_by.has(approval.by) }
   // The bank hears only of sealed batches, and none gets further without it.
-  claim if @transmission is not none { @status.step >= Status.sealed.step or @status is :canceled }
-  claim if @status.step > Status.sealed.step { @transmission is not none }
+  claim if @transmission is not none { @status is not :draft | :approved }
+  claim if @status is :transmitted | :acknowledged { @transmission is not none }
   // No other step acknowledges a batch.
   claim every method except [acknowledge] {
     (@status is :acknowledged) == (old @status is :acknowledged)
@@ -143,7 +134,7 @@ pub fn Batch.begin_transmission(edit self, now: Moment) {
   claim if succeeds { @transmission is not none or @status is :canceled }
 
   if @status is :canceled { return }
-  if @status.step < Status.sealed.step { fail Refusal.wrong_status(@status) }
+  if @status is :draft | :approved { fail Refusal.wrong_status(@status) }
   if @transmission is none { @transmission = Transmission { began_at: now } }
 }
 
@@ -205,7 +196,7 @@ pub fn Batch.cancel(edit self, take cancellation: Cancellation, is_operator: Boo
 pub fn Batch.mark_transmitted(edit self, take acceptance: Acceptance, now: Moment) {
   spec has_begun = old @transmission is not none and old @status is not :canceled
   claim succeeds == (has_begun and acceptance.total == old @contents.total)
-  claim if succeeds { @status.step >= Status.transmitted.step }
+  claim if succeeds { @status is :transmitted | :acknowledged }
 
   if @status is :canceled { fail Refusal.canceled }
   if @transmission is none { fail Refusal.not_sent }
@@ -224,15 +215,15 @@ fn Batch.end_transmission(edit self, now: Moment) {
 }
 
 // An acknowledgment can arrive before the bank's reply to the batch, or when that reply was lost.
-// It then also shows that the batch was transmitted. A repeat changes nothing.
+// It then also shows that the batch was transmitted, even if the bank had refused it. A repeat
+// changes nothing.
 pub fn Batch.acknowledge(edit self, total: Money, now: Moment) {
-  spec may_be_at_bank = (old @status).step > Status.sealed.step or (old self).sends() > 0
-  claim succeeds
-    == (may_be_at_bank and old @status is not :canceled and total == old @contents.total)
+  spec was_sent = old @status is :transmitted | :acknowledged or (old self).sends() > 0
+  claim succeeds == (was_sent and old @status is not :canceled and total == old @contents.total)
   claim if succeeds { @status is :acknowledged } else { identical(self, old self) }
 
   if @status is :canceled { fail Refusal.canceled }
-  if @status.step <= Status.sealed.step and @sends() == 0 { fail Refusal.not_sent }
+  if @status is :draft | :approved | :sealed and @sends() == 0 { fail Refusal.not_sent }
   if total != @contents.total { fail Refusal.wrong_total }
   if @status is :acknowledged { return }
   if @status is :sealed { @end_transmission(now) }

@@ -1,7 +1,7 @@
 // The rules about how a saved batch may change. `State.rules` proves them of every route and job.
 import server/saved_state { Tx }
 import ./access
-import ./batch { Batch, Signature, Status }
+import ./batch { Batch, Signature }
 import ./duty { Duty }
 import ./state { State }
 import ./transmit
@@ -40,14 +40,7 @@ pub fn Change.keeps(self, rule: Rule) -> Bool {
   earlier = @was else return @may_add(rule, batch)
   match rule {
     :never_removed => true
-    :moves_forward => {
-      if batch.status is :canceled { return earlier.status.step <= Status.sealed.step }
-      if earlier.status is :canceled { return false }
-
-      // An early acknowledgment takes two steps in one change.
-      is_early = earlier.status is :sealed and earlier.sends() > 0 and batch.status is :acknowledged
-      is_early or 0 <= batch.status.step - earlier.status.step <= 1
-    }
+    :moves_forward => moves_forward(earlier, batch)
     :cancel_is_final => earlier.status is not :canceled or batch == earlier
     // The other rules keep its contents, its seal and its times.
     :safely_canceled => {
@@ -96,7 +89,7 @@ pub fn Change.keeps(self, rule: Rule) -> Bool {
         and earlier.taken_over_by.all(id => batch.taken_over_by.has(id))
     }
     :truly_sealed => {
-      if not reaches(:sealed, earlier, batch) { return batch.sealed == earlier.sealed }
+      if not seals(earlier, batch) { return batch.sealed == earlier.sealed }
       batch.sealed == Signature { by: @tx.user_id, at: @tx.now } and @is_by(:clerk)
     }
     :on_banks_word => {
@@ -107,11 +100,10 @@ pub fn Change.keeps(self, rule: Rule) -> Bool {
       word = batch.acceptance else return false
       word.reference == @reference and word.total == batch.contents.total
     }
-    :acknowledged_by_bank => not reaches(:acknowledged, earlier, batch) or access.is_by_bank(@tx)
+    :acknowledged_by_bank => not acknowledges(earlier, batch) or access.is_by_bank(@tx)
     :truly_timed => {
       now: Moment? = @tx.now
-      (is_transmitted, is_acknowledged) =
-        (reaches(:transmitted, earlier, batch), reaches(:acknowledged, earlier, batch))
+      (is_transmitted, is_acknowledged) = (transmits(earlier, batch), acknowledges(earlier, batch))
       batch.transmitted_at == (if is_transmitted { now } else { earlier.transmitted_at })
         and batch.acknowledged_at == (if is_acknowledged { now } else { earlier.acknowledged_at })
     }
@@ -148,9 +140,27 @@ fn Change.may_add(self, rule: Rule, batch: Batch) -> Bool {
 
 fn Change.is_by(self, duty: Duty) -> Bool { @before.has_duty(@tx.user_id, duty) }
 
-// Whether a change took a batch to this status, or past it.
-fn reaches(status: Status, earlier: Batch, batch: Batch) -> Bool {
-  earlier.status.step < status.step <= batch.status.step
+fn moves_forward(earlier: Batch, batch: Batch) -> Bool {
+  match (earlier.status, batch.status) {
+    (:draft, :approved) | (:approved, :sealed) => true
+    (:sealed, :transmitted) | (:transmitted, :acknowledged) => true
+    (:sealed, :acknowledged) => earlier.sends() > 0  // An early acknowledgment takes two steps.
+    (:draft | :approved | :sealed, :canceled) => true
+    else => batch.status == earlier.status
+  }
+}
+
+// Each of these is whether a change took that step, even if it went further.
+fn seals(earlier: Batch, batch: Batch) -> Bool {
+  earlier.status is :draft | :approved and batch.status is :sealed | :transmitted | :acknowledged
+}
+
+fn transmits(earlier: Batch, batch: Batch) -> Bool {
+  earlier.status is :draft | :approved | :sealed and batch.status is :transmitted | :acknowledged
+}
+
+fn acknowledges(earlier: Batch, batch: Batch) -> Bool {
+  earlier.status is not :acknowledged and batch.status is :acknowledged
 }
 
 fn cancels(earlier: Batch, batch: Batch) -> Bool {
