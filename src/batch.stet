@@ -28,8 +28,9 @@ pub type Batch {
   pub readonly approved: Signature? = none,
   pub readonly sealed: Signature? = none,
   pub readonly transmission: Transmission? = none,
-  // Whether an earlier problem was `total_differs`. The bank may still have the batch.
-  pub readonly total_differed: Bool = false,
+  // Whether `set_problem` has ever replaced or cleared the problem `total_differs`. To count the
+  // present problem too, ask `has_had_total_differs`.
+  pub readonly replaced_total_differs: Bool = false,
   // The bank's word that made it `transmitted`. It has none if an acknowledgment came first, or if
   // it was transmitted before these were kept.
   pub readonly acceptance: Acceptance? = none,
@@ -49,7 +50,7 @@ pub type Batch {
     (@status is :acknowledged) == (old @status is :acknowledged)
   }
 
-pub Batch is store.Row
+pub Batch is store.Row { replaced_total_differs as "total_differed" }
 pub Batch is Equal
 
 // Why a step can't be taken.
@@ -149,10 +150,16 @@ pub fn Batch.count_send(edit self, earlier_sends: Int) {
   transmission.sends += 1
 }
 
-// A problem no longer matters once the bank has the batch.
+// Whether `total_differs` is its problem now, or was before.
+fn Batch.has_had_total_differs(self) -> Bool {
+  @transmission?.problem is some(:total_differs) or @replaced_total_differs
+}
+
+// Replaces a sealed batch's problem, but remembers a `total_differs`, since the bank may still have
+// that reference. This does nothing once the batch has left `sealed`.
 pub fn Batch.set_problem(edit self, problem: Problem?) {
   if @status is not :sealed { return }
-  if @transmission?.problem is some(:total_differs) { @total_differed = true }
+  if @transmission?.problem is some(:total_differs) { @replaced_total_differs = true }
   if edit @transmission is some(transmission) { transmission.problem = problem }
 }
 
@@ -164,18 +171,16 @@ pub fn Batch.retry(edit self) {
 // Whether the bank may have this sealed batch, or may yet get it from a send that has begun. A send
 // follows the bank's word that no earlier one arrived, so its refusal rules that out until a retry.
 fn Batch.may_be_at_bank(self) -> Bool {
-  match @transmission?.problem {
-    some(:refused) => false
-    some(:total_differs) => true
-    else => @sends() > 0 or @total_differed
-  }
+  if @transmission?.problem is some(:refused) { return false }
+  @sends() > 0 or @has_had_total_differs()
 }
 
 // Stops the batch for good. A try that's under way then can't count a send, and so makes none.
 pub fn Batch.cancel(edit self, take cancellation: Cancellation, is_operator: Bool) {
   spec problem = (old @transmission)?.problem
-  spec is_unsent =
-    (old self).sends() == 0 and problem is not some(:total_differs) and not old @total_differed
+  spec is_unsent = (old self).sends() == 0
+    and problem is not some(:total_differs)
+    and not old @replaced_total_differs
   spec can_be_stopped = old @status is :sealed and (is_unsent or problem is some(:refused))
   claim succeeds == (old @status is :draft | :approved or (can_be_stopped and is_operator))
 

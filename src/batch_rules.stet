@@ -169,5 +169,5 @@ fn cancels(earlier: Batch, batch: Batch) -> Bool {
 
 // Whether the bank has ever said that it has this batch's reference, with another total.
 fn has_had_other_total(batch: Batch) -> Bool {
-  batch.total_differed or batch.transmission?.problem is some(:total_differs)
+  batch.replaced_total_differs or batch.transmission?.problem is some(:total_differs)
 }
