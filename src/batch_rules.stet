@@ -22,6 +22,7 @@ pub table Rule         | title: Literal {
   acknowledged_by_bank | "only the bank acknowledges"
   truly_timed          | "a step's time is saved with it, and never changes"
   sends_remembered     | "a transmission is never forgotten"
+  other_total_kept     | "a sealed batch never forgets that it has had total_differs"
   gets_a_job           | "a batch gets a job when it needs one"
   resumed_by_operator  | "only an operator resumes a stuck batch"
 }
@@ -42,85 +43,21 @@ pub fn Change.keeps(self, rule: Rule) -> Bool {
     :never_removed => true
     :moves_forward => moves_forward(earlier, batch)
     :cancel_is_final => earlier.status is not :canceled or batch == earlier
-    // The other rules keep its contents, its seal and its times.
-    :safely_canceled => {
-      if not cancels(earlier, batch) { return true }
-      is_unsent = earlier.sends() == 0 and not has_had_other_total(earlier)
-      is_refused = earlier.transmission?.problem is some(:refused)
-      (earlier.status is :draft | :approved
-          or (earlier.status is :sealed and (is_unsent or is_refused)))
-        and batch.approved == earlier.approved
-        and batch.transmission == earlier.transmission
-    }
-    :truly_canceled => {
-      if not cancels(earlier, batch) { return batch.canceled == earlier.canceled }
-      signed = batch.canceled else return false
-      may_cancel =
-        @before.has_any_duty(@tx.user_id) and (earlier.status is not :sealed or @is_by(:operator))
-      signed.by == @tx.user_id and signed.at == @tx.now and may_cancel
-    }
-    :contents_fixed => {
-      is_revision = batch.status is :draft and @tx.user_id == earlier.drafter()
-      is_unrevised = batch.contents == earlier.contents and batch.revision <= earlier.revision
-      batch.drafted == earlier.drafted and (is_revision or is_unrevised)
-    }
-    // An approver names the revision that they read, so no two contents may share a number.
-    :numbered => (batch.status is :draft and batch.revision > earlier.revision)
-      or (batch.revision == earlier.revision and batch.contents == earlier.contents)
-    // A Batch's own claims say that these are two people, and this that they're the real ones.
-    :truly_signed => {
-      if earlier.approved is not none { return batch.approved == earlier.approved }
-      approval = batch.approved else return true
-      approval.by == @tx.user_id and @is_by(:approver)
-    }
-    // The other rules keep the rest of a draft as it was.
-    :truly_taken_over => {
-      if batch.taken_over_by == earlier.taken_over_by { return true }
-      (earlier.status is :draft and batch.status is :draft)
-        and (batch.contents == earlier.contents and batch.revision == earlier.revision)
-        and (batch.drafter() == @tx.user_id and @is_by(:clerk))
-        and batch.taken_over_by.all(id => id == @tx.user_id or earlier.taken_over_by.has(id))
-    }
-    // A Batch claims that none of these is its approver. So nobody approves what they wrote,
-    // whoever the other rules let write.
-    :writers_remembered => {
-      is_known = @tx.user_id == batch.drafted.by or batch.taken_over_by.has(@tx.user_id)
-      (is_known or batch.contents == earlier.contents)
-        and earlier.taken_over_by.all(id => batch.taken_over_by.has(id))
-    }
-    :truly_sealed => {
-      if not seals(earlier, batch) { return batch.sealed == earlier.sealed }
-      batch.sealed == Signature { by: @tx.user_id, at: @tx.now } and @is_by(:clerk)
-    }
-    :on_banks_word => {
-      if batch.status is not :transmitted or earlier.status is :transmitted {
-        return batch.acceptance == earlier.acceptance
-      }
-
-      word = batch.acceptance else return false
-      word.reference == @reference and word.total == batch.contents.total
-    }
+    :safely_canceled => safely_canceled(earlier, batch)
+    :truly_canceled => @truly_canceled(earlier, batch)
+    :contents_fixed => @contents_fixed(earlier, batch)
+    :numbered => numbered(earlier, batch)
+    :truly_signed => @truly_signed(earlier, batch)
+    :truly_taken_over => @truly_taken_over(earlier, batch)
+    :writers_remembered => @writers_remembered(earlier, batch)
+    :truly_sealed => @truly_sealed(earlier, batch)
+    :on_banks_word => @on_banks_word(earlier, batch)
     :acknowledged_by_bank => not acknowledges(earlier, batch) or access.is_by_bank(@tx)
-    :truly_timed => {
-      now: Moment? = @tx.now
-      (is_transmitted, is_acknowledged) = (transmits(earlier, batch), acknowledges(earlier, batch))
-      batch.transmitted_at == (if is_transmitted { now } else { earlier.transmitted_at })
-        and batch.acknowledged_at == (if is_acknowledged { now } else { earlier.acknowledged_at })
-    }
-    :sends_remembered => {
-      is_forgotten = has_had_other_total(earlier) and not has_had_other_total(batch)
-      if is_forgotten and batch.status is :sealed { return false }
-      begun = earlier.transmission else return true
-      still = batch.transmission else return false
-      still.began_at == begun.began_at and still.sends >= begun.sends
-    }
-    // It then keeps that job, since `transmit.finish` claims not to end one that's still needed.
-    :gets_a_job =>
-      earlier.needs_a_job() or not batch.needs_a_job() or transmit.job_count(@tx, @reference) != 0
-    :resumed_by_operator => {
-      is_resumed = earlier.status is :sealed and not earlier.needs_a_job() and batch.needs_a_job()
-      not is_resumed or @is_by(:operator)
-    }
+    :truly_timed => @truly_timed(earlier, batch)
+    :sends_remembered => sends_remembered(earlier, batch)
+    :other_total_kept => other_total_kept(earlier, batch)
+    :gets_a_job => @gets_a_job(earlier, batch)
+    :resumed_by_operator => @resumed_by_operator(earlier, batch)
   }
 }
 
@@ -138,8 +75,6 @@ fn Change.may_add(self, rule: Rule, batch: Batch) -> Bool {
   }
 }
 
-fn Change.is_by(self, duty: Duty) -> Bool { @before.has_duty(@tx.user_id, duty) }
-
 fn moves_forward(earlier: Batch, batch: Batch) -> Bool {
   match (earlier.status, batch.status) {
     (:draft, :approved) | (:approved, :sealed) => true
@@ -149,6 +84,107 @@ fn moves_forward(earlier: Batch, batch: Batch) -> Bool {
     else => batch.status == earlier.status
   }
 }
+
+// The other rules keep its contents, its seal and its times.
+fn safely_canceled(earlier: Batch, batch: Batch) -> Bool {
+  if not cancels(earlier, batch) { return true }
+  is_unsent = earlier.sends() == 0 and not has_had_other_total(earlier)
+  is_refused = earlier.transmission?.problem is some(:refused)
+  can_be_stopped = earlier.status is :sealed and (is_unsent or is_refused)
+  (earlier.status is :draft | :approved or can_be_stopped)
+    and batch.approved == earlier.approved
+    and batch.transmission == earlier.transmission
+}
+
+fn Change.truly_canceled(self, earlier: Batch, batch: Batch) -> Bool {
+  if not cancels(earlier, batch) { return batch.canceled == earlier.canceled }
+  signed = batch.canceled else return false
+  may_cancel =
+    @before.has_any_duty(@tx.user_id) and (earlier.status is not :sealed or @is_by(:operator))
+  signed.by == @tx.user_id and signed.at == @tx.now and may_cancel
+}
+
+fn Change.contents_fixed(self, earlier: Batch, batch: Batch) -> Bool {
+  is_revision = batch.status is :draft and @tx.user_id == earlier.drafter()
+  is_unrevised = batch.contents == earlier.contents and batch.revision <= earlier.revision
+  batch.drafted == earlier.drafted and (is_revision or is_unrevised)
+}
+
+// An approver names the revision that they read, so no two contents may share a number.
+fn numbered(earlier: Batch, batch: Batch) -> Bool {
+  (batch.status is :draft and batch.revision > earlier.revision)
+    or (batch.revision == earlier.revision and batch.contents == earlier.contents)
+}
+
+// A Batch's own claims say that its drafter and its approver are two people, and this rule that
+// they're the real ones.
+fn Change.truly_signed(self, earlier: Batch, batch: Batch) -> Bool {
+  if earlier.approved is not none { return batch.approved == earlier.approved }
+  approval = batch.approved else return true
+  approval.by == @tx.user_id and @is_by(:approver)
+}
+
+// The other rules keep the rest of a draft as it was.
+fn Change.truly_taken_over(self, earlier: Batch, batch: Batch) -> Bool {
+  if batch.taken_over_by == earlier.taken_over_by { return true }
+  (earlier.status is :draft and batch.status is :draft)
+    and (batch.contents == earlier.contents and batch.revision == earlier.revision)
+    and (batch.drafter() == @tx.user_id and @is_by(:clerk))
+    and batch.taken_over_by.all(id => id == @tx.user_id or earlier.taken_over_by.has(id))
+}
+
+// A Batch claims that nobody whom it remembers is its approver. So nobody approves what they wrote,
+// whoever the other rules let write.
+fn Change.writers_remembered(self, earlier: Batch, batch: Batch) -> Bool {
+  is_known = @tx.user_id == batch.drafted.by or batch.taken_over_by.has(@tx.user_id)
+  (is_known or batch.contents == earlier.contents)
+    and earlier.taken_over_by.all(id => batch.taken_over_by.has(id))
+}
+
+fn Change.truly_sealed(self, earlier: Batch, batch: Batch) -> Bool {
+  if not seals(earlier, batch) { return batch.sealed == earlier.sealed }
+  batch.sealed == Signature { by: @tx.user_id, at: @tx.now } and @is_by(:clerk)
+}
+
+fn Change.on_banks_word(self, earlier: Batch, batch: Batch) -> Bool {
+  if batch.status is not :transmitted or earlier.status is :transmitted {
+    return batch.acceptance == earlier.acceptance
+  }
+
+  word = batch.acceptance else return false
+  word.reference == @reference and word.total == batch.contents.total
+}
+
+fn Change.truly_timed(self, earlier: Batch, batch: Batch) -> Bool {
+  now: Moment? = @tx.now
+  transmitted_at = if transmits(earlier, batch) { now } else { earlier.transmitted_at }
+  acknowledged_at = if acknowledges(earlier, batch) { now } else { earlier.acknowledged_at }
+  batch.transmitted_at == transmitted_at and batch.acknowledged_at == acknowledged_at
+}
+
+fn sends_remembered(earlier: Batch, batch: Batch) -> Bool {
+  begun = earlier.transmission else return true
+  still = batch.transmission else return false
+  still.began_at == begun.began_at and still.sends >= begun.sends
+}
+
+// Otherwise a retry would clear the way for a cancel, though the bank has the reference.
+fn other_total_kept(earlier: Batch, batch: Batch) -> Bool {
+  is_forgotten = has_had_other_total(earlier) and not has_had_other_total(batch)
+  not is_forgotten or batch.status is not :sealed
+}
+
+// It then keeps that job, since `transmit.finish` claims not to end one that's still needed.
+fn Change.gets_a_job(self, earlier: Batch, batch: Batch) -> Bool {
+  earlier.needs_a_job() or not batch.needs_a_job() or transmit.job_count(@tx, @reference) != 0
+}
+
+fn Change.resumed_by_operator(self, earlier: Batch, batch: Batch) -> Bool {
+  is_resumed = earlier.status is :sealed and not earlier.needs_a_job() and batch.needs_a_job()
+  not is_resumed or @is_by(:operator)
+}
+
+fn Change.is_by(self, duty: Duty) -> Bool { @before.has_duty(@tx.user_id, duty) }
 
 // Each of these is whether a change took that step, even if it went further.
 fn seals(earlier: Batch, batch: Batch) -> Bool {

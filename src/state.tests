@@ -211,7 +211,13 @@ test "a transmission is never forgotten" {
   expect may_change("", sealed(), sent(0)) and may_change("", sent(1), sent(2))
   expect broken_by("", sent(0), sealed()) == rule
   expect broken_by("", sent(1), sent(0)) == rule
-  expect broken_by("cy", failed_with(:total_differs, 0), sent(0)) == rule
+}
+
+test "a sealed batch never forgets that it has had total_differs" {
+  rule = "a sealed batch never forgets that it has had total_differs"
+  stuck = failed_with(:total_differs, 0)
+  expect may_change("cy", stuck, retried(stuck))
+  for was in [stuck, retried(stuck)] { expect broken_by("cy", was, sent(0)) == rule }
 }
 
 test "only a batch that has been sent goes straight from sealed to acknowledged" {
