@@ -84,61 +84,89 @@ pub State is saved_state.Stored {
 
   fn rules(before: State, after: State, edit tx: Tx) {
     // A new table won't compile until it's listed here. A retry only brings a try forward.
-    State { batches, duties, retries: _ } = after
+    State { batches: _, duties: _, retries: _ } = after
 
-    // No route or job leaves an invoice wrong. This is proved, without the guard below.
+    guard_duties(before, after, edit tx)
+
+    all_kept = guard_batches(before, after, edit tx)
+    kept_batch_rules = tx.keeps_rule("a batch changes only as its rules allow", all_kept)
+    proved require kept_batch_rules
+
+    // The invoice rule is also both proved and guarded, but in two parts. What's proved is about
+    // every saved batch, which is too much to test at each change. The guard tests just the drafts
+    // that changed. The proof doesn't need it, but it protects a build that hasn't been proved.
     if not tx.skips_proof {
-      spec (rows_before, rows) = (before.batches.contents(), batches.contents())
+      spec (rows_before, rows) = (before.batches.contents(), after.batches.contents())
       proof invoices.stays_sound(rows_before, rows)
       proved require invoices.is_checked(rows_before, rows)
       proved require if invoices.is_sound(rows_before) { invoices.is_sound(rows) }
     }
 
-    by_admin = duties.all_changes(before.duties, (_, _, _) => tx.role >= admin_role)
-    tx.guard_rule("only an admin gives or takes a duty", by_admin)
-
-    // Each `all_changes` copies the rows that changed, which can be megabytes long, so the rules
-    // share one. They're only tried one at a time to name a broken one in the log.
-    all_kept = batches.all_changes(before.batches, (reference, was, now) => {
-      change = Change { before, tx, reference, was, now }
-      Rule.all.all(rule => change.keeps(rule))
-    })
-
-    if not all_kept {
-      for rule in Rule.all {
-        is_kept = batches.all_changes(before.batches, (reference, was, now) => {
-          Change { before, tx, reference, was, now }.keeps(rule)
-        })
-
-        tx.guard_rule(rule.title, is_kept)
-      }
-    }
-
-    kept_batch_rules = tx.keeps_rule("a batch changes only as its rules allow", all_kept)
-    proved require kept_batch_rules
-
-    // The rules above let nothing but a new draft or a new revision add to an invoice.
-    no_clash = batches.all_changes(before.batches, (reference, was, now) => {
-      batch = now else return true
-      if batch.status is not :draft or was?.revision == batch.revision { return true }
-      invoices.clashes(batches, reference, batch).is_empty()
-    })
-
-    tx.guard_rule("an invoice has one total, and isn't paid beyond it", no_clash)
-
-    // `schedule` claims that it adds no second job. If there were one, this would stop its send.
-    // It would also stop a cancel while a send could be under way. A batch that's canceled before
-    // its first send keeps its job until the next try.
-    one_job = batches.all_changes(before.batches, (reference, _, now) => {
-      batch = now else return true
-      may_have_one =
-        batch.status is not :canceled or (batch.sealed is not none and batch.sends() == 0)
-      transmit.job_count(tx, reference) <= if may_have_one { 1 } else { 0 }
-    })
-
-    tx.guard_rule(
-      "a batch never has two jobs, nor a canceled one any but for a first send",
-      one_job,
-    )
+    guard_invoices(before, after, edit tx)
+    guard_jobs(before, after, edit tx)
   }
+}
+
+fn guard_duties(before: State, after: State, edit tx: Tx) {
+  by_admin = after.duties.all_changes(before.duties, (_, _, _) => tx.role >= admin_role)
+  tx.guard_rule("only an admin gives or takes a duty", by_admin)
+}
+
+// Returns whether every batch that changed kept all of its rules.
+fn guard_batches(before: State, after: State, edit tx: Tx) -> Bool {
+  // Each `all_changes` copies the rows that changed, which can be megabytes long, so the rules
+  // share one. They're only tried one at a time to name a broken one in the log.
+  all_kept = after.batches.all_changes(before.batches, (reference, was, now) => {
+    change = Change { before, tx, reference, was, now }
+    Rule.all.all(rule => change.keeps(rule))
+  })
+
+  if not all_kept {
+    for rule in Rule.all {
+      is_kept = after.batches.all_changes(before.batches, (reference, was, now) => {
+        Change { before, tx, reference, was, now }.keeps(rule)
+      })
+
+      tx.guard_rule(rule.title, is_kept)
+    }
+  }
+
+  all_kept
+}
+
+fn guard_invoices(before: State, after: State, edit tx: Tx) {
+  // A batch's rules let nothing but a new draft or a new revision add to an invoice.
+  no_clash = after.batches.all_changes(before.batches, (reference, was, now) => {
+    batch = now else return true
+    if batch.status is not :draft or was?.revision == batch.revision { return true }
+    invoices.clashes(after.batches, reference, batch).is_empty()
+  })
+
+  tx.guard_rule("an invoice has one total, and isn't paid beyond it", no_clash)
+}
+
+// These two rules share one `all_changes`, as a batch's do.
+fn guard_jobs(before: State, after: State, edit tx: Tx) {
+  var has_second_job = false, has_stray_job = false
+  _ = after.batches.all_changes(before.batches, (reference, _, now) => {
+    batch = now else return true
+    job_count = transmit.job_count(tx, reference)
+    if job_count > 1 { has_second_job = true }
+    if job_count > 0 and not may_have_job(batch) { has_stray_job = true }
+    true
+  })
+
+  // `schedule` claims that it adds no second job. If there were one, this would stop its send.
+  tx.guard_rule("a batch never has two jobs", not has_second_job)
+
+  // This would stop a cancel while a send could be under way.
+  tx.guard_rule(
+    "a canceled batch has a job only if it was sealed and never sent",
+    not has_stray_job,
+  )
+}
+
+// A batch that's canceled before its first send keeps its job until the next try.
+fn may_have_job(batch: Batch) -> Bool {
+  batch.status is not :canceled or (batch.sealed is not none and batch.sends() == 0)
 }

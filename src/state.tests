@@ -367,10 +367,15 @@ test "a batch is canceled in person, by someone who may" {
   }
 }
 
-test "a batch never has two jobs, nor a canceled one any but for a first send" {
-  rule = "a batch never has two jobs, nor a canceled one any but for a first send"
+test "a batch never has two jobs" {
+  rule = "a batch never has two jobs"
   expect may_change("", sent(0), sent(1))
   expect broken_by("", sent(0), sent(1), job_count: 2) == rule
+  expect broken_by("cy", sent(0), canceled(sent(0)), job_count: 2) == rule
+}
+
+test "a canceled batch has a job only if it was sealed and never sent" {
+  rule = "a canceled batch has a job only if it was sealed and never sent"
   expect may_change("cy", sent(0), canceled(sent(0)))
   for was in [approved(), failed_with(:refused)] {
     expect broken_by("cy", was, canceled(was), job_count: 1) == rule
