@@ -7,7 +7,7 @@ import ./access
 import ./batch { Batch, Cancellation }
 import ./contents { Contents }
 import ./invoices
-import ./legible { NewPayments, NewTitle }
+import ./legible { NewPayments, NewLabel }
 import ./replies { summary }
 import ./state { State, database }
 import ./transmit
@@ -28,7 +28,7 @@ pub fn add_routes(edit router: http.Router<Text>) {
   router.write("POST /batches/:reference/cancel", cancel)
 }
 
-data Draft is Json { title: NewTitle, payments: NewPayments }
+data Draft is Json { title: NewLabel, payments: NewPayments }
 
 fn Draft.contents(self) -> Contents {
   Contents.of(@title, copy @payments)
@@ -40,11 +40,9 @@ fn draft(caller: SignedIn<Text>, request: Request, wanted: Draft) -> Response {
   database.write(request, caller, (state, tx) => {
     drafted = access.sign_as(state, tx, :clerk)
     reference = tx.new_id()
+    if state.batches.has(reference) { panic("a new id is no batch's reference") }
     batch = Batch.draft(contents, drafted)
-    if clash_refusal(state, reference, batch) is some(refusal) { return refusal }
-    spec rows = state.batches.contents()
-    state.batches.insert(reference, batch)
-    proof invoices.is_as_foreseen(rows, state.batches.contents(), reference, batch)
+    if save_unless_clash(edit state, reference, batch) is some(refusal) { return refusal }
     Created(summary(reference, batch)).respond()
   })
 }
@@ -53,47 +51,29 @@ fn revise(caller: SignedIn<Text>, request: Request, reference: Str, wanted: Draf
   contents = wanted.contents()
   database.write(request, caller, (state, tx) => {
     clerk = access.sign_as(state, tx, :clerk)
-    save_revision(edit state, reference, clerk.by, contents)
+    var batch = state.batch(reference)
+    batch.revise(clerk.by, contents) catch refusal { fail replies.refused(refusal) }
+    if save_unless_clash(edit state, reference, batch) is some(refusal) { return refusal }
+    replies.show(reference, batch)
   })
 }
 
-fn save_revision(edit state: State, reference: Str, by: Str, contents: Contents) -> Response {
-  claim invoices.is_checked((old state).batches.contents(), state.batches.contents())
-
-  var batch = state.batch(reference)
-  batch.revise(by, contents) catch refusal { fail replies.refused(refusal) }
-  if clash_refusal(state, reference, batch) is some(refusal) { return refusal }
-  state.batches.put(reference, batch)
-  proof invoices.is_as_foreseen(
-    (old state).batches.contents(),
-    state.batches.contents(),
-    reference,
-    batch,
-  )
-  replies.show(reference, batch)
-}
-
-const max_clashes_shown = 100
-
-data ShownClash is Json { payment: Int, problem: invoices.Problem, batches: List<Text> }
-data Clashes is Json { error: Text, message: Text, clash_count: Int, clashes: List<ShownClash> }
-
-// Returns the 409 to send, if saving this draft would leave an invoice wrong.
-fn clash_refusal(state: State, reference: Str, batch: Batch) -> Response? {
-  spec if_saved = state.batches.contents().with_entry(reference, batch)
+// Saves a new or revised draft. If that would leave an invoice wrong, it returns the 409 instead.
+fn save_unless_clash(edit state: State, reference: Str, batch: Batch) -> Response? {
+  spec rows = (old state).batches.contents()
+  spec if_saved = rows.with_entry(reference, batch)
   claim (result is none) == invoices.has_no_problem(if_saved, reference)
   claim if result is not none { not invoices.is_sound(if_saved) }
+  claim invoices.is_checked(rows, state.batches.contents())
 
-  found = invoices.clashes(state.batches, reference, batch)
-  if found.is_empty() { return none }
-  clashes = found.first_items(max_clashes_shown).map(clash => {
-    others = invoices.batches_toward(state.batches, clash.invoice).filter(it => it != reference)
-    ShownClash { payment: clash.payment, problem: clash.problem, batches: others }
-  })
+  clashes = invoices.clashes(state.batches, reference, batch)
+  if not clashes.is_empty() {
+    return replies.invoice_clash(state.batches, reference, clashes)
+  }
 
-  message = "An invoice would have two totals, or be paid beyond its total."
-  body = Clashes { error: "invoice_clash", message, clash_count: found.size, clashes }
-  http.json(409, json.encode(body))
+  state.batches.put(reference, batch)
+  proof invoices.is_as_foreseen(rows, state.batches.contents(), reference, batch)
+  none
 }
 
 fn take_over(caller: SignedIn<Text>, request: Request, reference: Str) -> Response {
@@ -136,7 +116,7 @@ fn retry(caller: SignedIn<Text>, request: Request, reference: Str) -> Response {
   })
 }
 
-data Grounds is Json { reason: NewTitle }
+data Grounds is Json { reason: NewLabel }
 
 fn cancel(caller: SignedIn<Text>, request: Request, reference: Str, given: Grounds) -> Response {
   database.write(request, caller, (state, tx) => {

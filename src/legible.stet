@@ -3,7 +3,8 @@
 import unicode
 import ./contents { Label, Payment, max_payments }
 
-pub type NewTitle = Label where is_legible(it), "can't be blank, or have an invisible character"
+// A draft's title, or a cancel's reason.
+pub type NewLabel = Label where is_legible(it), "can't be blank, or have an invisible character"
 
 pub type NewPayment = Payment
   where is_legible(it.payee) and hides_nothing(it.memo),

@@ -4,6 +4,8 @@ import json { Json }
 import server/http
 import ./batch { Batch, Cancellation, Refusal, Signature, Status, Transmission }
 import ./contents { Money }
+import ./invoices { Clash }
+import ./state { Batches }
 
 pub data Summary is Json {
   reference: Text,
@@ -62,4 +64,21 @@ pub fn refused(refusal: Refusal) -> error.Error {
       error.forbidden("Only an operator cancels a sealed batch.", code: "not_your_duty")
     :canceled => error.conflict("The batch was canceled.", code: "canceled")
   }
+}
+
+const max_clashes_shown = 100
+
+data ShownClash is Json { payment: Int, problem: invoices.Problem, batches: List<Text> }
+data Clashes is Json { error: Text, message: Text, clash_count: Int, clashes: List<ShownClash> }
+
+// The refusal of a draft that has these clashes. It's a response, since an error can't list them.
+pub fn invoice_clash(batches: Batches, reference: Str, found: [Clash]) -> http.Response {
+  clashes = found.first_items(max_clashes_shown).map(clash => {
+    others = invoices.batches_toward(batches, clash.invoice).filter(it => it != reference)
+    ShownClash { payment: clash.payment, problem: clash.problem, batches: others }
+  })
+
+  message = "An invoice would have two totals, or be paid beyond its total."
+  body = Clashes { error: "invoice_clash", message, clash_count: found.size, clashes }
+  http.json(409, json.encode(body))
 }
