@@ -74,6 +74,8 @@ test "a batch counts as accepted only with its receipt" {
   expect submission(response(503, "")).1 == "unclear_answer"
   expect submission(response(200, "")).1 == "unclear_answer"
   expect submission(response(201, receipt.replace("12.50", "1"))).1 == "total_differs"
+  inexact = receipt.replace("12.50", "12.500000000000002")
+  expect submission(response(201, inexact)).1 == "unclear_answer"
   expect submission("").1 == "no_answer"
 }
 

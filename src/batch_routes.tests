@@ -1,6 +1,6 @@
 import json
 import tasks
-import server/scenarios { TestClient, anonymous }
+import server/scenarios { TestClient, anonymous, wait }
 import /test/drafts { batch_of, pay, paying }
 import ./office { hire, hire_team, key_for, march, send_approval, send_seal, with_server }
 
@@ -12,6 +12,17 @@ test "a draft's total is the sum of its payments" {
     expect reply.status() == 201
     expect reply.json_at("total") == "1250.75" and reply.int_at("payment_count") == 2
     expect anonymous().post("/batches", march).status() == 401
+  })
+}
+
+test "an idempotency-key lasts a day" {
+  with_server(() => {
+    ann = hire_team().ann.with_header("idempotency-key", "march")
+    first = ann.post("/batches", march)
+    wait(23h)
+    expect ann.post("/batches", march).body == first.body
+    wait(2h)
+    expect ann.post("/batches", march).text_at("reference") != first.text_at("reference")
   })
 }
 
