@@ -73,7 +73,7 @@ proof fn gathers_all(rows: SpecMap<Text, Batch>, references: [Text], invoice: In
   if references.last() is some(last) {
     rest = references[..references.size - 1]
     gathers_all(rows.without(last), rest, invoice)
-    cents_without(rows, last, invoice)
+    cents_without(rows, last, invoice)  // This adds the last batch's share back.
     prove gathered(rows.without(last), rest) == gathered(rows, rest)
   }
 }

@@ -174,6 +174,8 @@ fn tallies_with(batches: Batches, reference: Str, draft: Batch) -> Map<Invoice, 
     spec (was, seen, next) = (tallies, gathered(saved, others[..done]), counted(saved.get(other)))
     _ = batches.read(other, batch => add_payments(edit tallies, batch.contents.payments))
     proof adds_in_turn(blank, was, tallies, payments + seen, next)
+
+    // So the invariant holds of one more batch.
     prove gathered(saved, others[..done + 1]) == seen + next
   }
 
